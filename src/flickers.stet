@@ -1,0 +1,66 @@
+// Starlight, and how it's written: `*` for a bright flicker and `.` for a dark one.
+
+pub const wink_size = 4
+pub const signal_size = 10
+
+// A wink can start at this many places in a signal.
+pub const places = signal_size - wink_size + 1
+
+pub table Flicker | mark: Str {
+  dark            | "."
+  bright          | "*"
+}
+
+// The pattern that stands for one comet.
+pub type Wink = [Flicker; wink_size]
+
+// All that a sun shows in one turn: a wink, and the decoy flickers around it.
+pub type Signal = [Flicker; signal_size]
+
+// The number of flickers that come before a wink.
+pub type Place = Int where 0 <= it < places
+
+pub const all_winks: List<Wink> = List.filled_by(1 << wink_size, number => numbered(number))
+pub const all_signals: List<Signal> = List.filled_by(1 << signal_size, number => numbered(number))
+
+// Spells a number in binary, with a bright flicker for each 1.
+fn numbered<size>(number: Int) -> [Flicker; size] {
+  var flickers = [Flicker.dark; size], rest = number
+  for at in reverse 0..size {
+    if rest % 2 == 1 { flickers[at] = :bright }
+    rest /= 2
+  }
+
+  flickers
+}
+
+pub fn wink_at(signal: Signal, place: Place) -> Wink {
+  [signal[place], signal[place + 1], signal[place + 2], signal[place + 3]]
+}
+
+pub fn show(flickers: [Flicker]) -> Text { flickers.map(flicker => flicker.mark).join("") }
+
+// Also accepts 1 and 0, which some people find easier to type.
+pub fn parse(word: Str) -> List<Flicker>? {
+  var flickers = List<Flicker>()
+  for mark in word.bytes {
+    match mark {
+      '*' | '1' => flickers.push(:bright)
+      '.' | '0' => flickers.push(:dark)
+      else => return none
+    }
+  }
+
+  flickers
+}
+
+// Returns none unless the word has exactly `size` flickers.
+pub fn parse_exactly<size>(word: Str) -> [Flicker; size]? {
+  parsed = try parse(word)
+  if parsed.size != size { return none }
+
+  var flickers = [Flicker.dark; size]
+  for at in 0..size { flickers[at] = parsed[at] }
+
+  flickers
+}
