@@ -75,3 +75,10 @@ pub proof fn no_signal_is_misread(code: Code, signal: Signal, meant: Comet, plac
 
   claim code.comet_for(signal) == meant
 }
+
+// No code leaves a comet out of reach: a signal that begins with its wink means that comet.
+pub proof fn every_comet_can_be_signaled(code: Code, signal: Signal, comet: Comet) {
+  require wink_at(signal, 0) == code.wink(comet)
+
+  claim code.comet_for(signal) == comet
+}

@@ -1,0 +1,39 @@
+// Buries a comet's wink among decoy flickers.
+import random { Rng }
+import ./codes { Code, Comet }
+import ./flickers { Flicker, Signal, all_signals, places }
+
+// Picks a signal that a partner reads as this comet, and that has each of the decoys somewhere in
+// it. Returns none if they don't fit.
+pub fn bury_with(code: Code, comet: Comet, decoys: [List<Flicker>], edit dice: Rng) -> Signal? {
+  claim if result is some(signal) { code.comet_for(signal) == comet }
+
+  // Most signals have a wink near their start, so the place is drawn before the flickers are.
+  var depths = List.filled_by(places, place => place)
+  dice.shuffle(edit depths)
+  for depth in depths {
+    fitting = all_signals.filter(
+      signal => code.read(signal) is some(reading)
+        and reading.comet == comet
+        and reading.place == depth
+        and decoys.all(decoy => has_run(signal, decoy))
+    )
+    if not fitting.is_empty() { return fitting[dice.below(fitting.size)] }
+  }
+
+  none
+}
+
+pub fn bury(code: Code, comet: Comet, edit dice: Rng) -> Signal {
+  claim code.comet_for(result) == comet
+
+  bury_with(code, comet, [], edit dice) else panic("a signal can always begin with the wink")
+}
+
+fn has_run(signal: Signal, run: [Flicker]) -> Bool {
+  for start in 0..=signal.size - run.size {
+    if signal[start..start + run.size] == run { return true }
+  }
+
+  false
+}
