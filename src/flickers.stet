@@ -64,3 +64,7 @@ pub fn parse_exactly<size>(word: Str) -> [Flicker; size]? {
 
   flickers
 }
+
+pub proof fn no_wink_is_left_out() {
+  claim every wink: Wink { all_winks.has(wink) }
+}
