@@ -1,0 +1,126 @@
+// The rules of a match, which are the same for both teams. Nothing else can change a score.
+import ./codes { Code, Comet, Reading }
+import ./flickers { Signal }
+import ./sky { Worth }
+import ./sleuth { Sighting }
+
+pub type Side = player | rivals
+
+pub table Side.other(self) -> Side {
+  :player => :rivals
+  :rivals => :player
+}
+
+pub type Rounds = Int where it >= 1, "must be at least 1"
+
+// A round is the player's signal and the rivals' chase, and then the other way around.
+pub type Phase = signaling(sender: Side) | chasing(sender: Side, signal: Signal) | finished
+
+pub type Refusal = out_of_turn | no_wink
+
+// The life of one code.
+pub type Era {
+  pub readonly code: Code,
+  pub readonly first_round: Int,
+  pub readonly sightings: List<Sighting> = [],
+  pub readonly losses_in_a_row: Int = 0,
+}
+  // Every comet that a partner claimed is the one that the code names for that signal.
+  claim every sighting in @sightings { @code.comet_for(sighting.signal) == sighting.claimed }
+
+pub type Team { pub readonly score: Int = 0, pub readonly era: Era }
+
+// How a signal turned out.
+pub data Race { signal: Signal, reading: Reading, chased: Comet, worth: Worth, winner: Side }
+
+pub type Match {
+  seed: Int,
+  pub readonly rounds: Rounds,
+  pub readonly round: Int = 1,
+  pub readonly phase: Phase = :signaling(:player),
+  teams: [Team; 2],
+}
+  claim 1 <= @round <= @rounds
+
+  // A signal that's on its way can be read.
+  claim if @phase is :chasing(sender, signal) {
+    @teams[Int(sender)].era.code.read(signal) is not none
+  }
+
+pub fn Match.new(seed: Int, rounds: Rounds, player_code: Code, rival_code: Code) -> Match {
+  Match { seed, rounds, teams: [new_team(player_code), new_team(rival_code)] }
+}
+
+fn new_team(code: Code) -> Team { Team { era: Era { code, first_round: 1 } } }
+
+pub fn Match.team(self, side: Side) -> read Team { @teams[Int(side)] }
+
+pub fn Match.score(self, side: Side) -> Int { @team(side).score }
+
+pub fn Match.code(self, side: Side) -> Code { @team(side).era.code }
+
+// What a team has shown in public since it took up its code.
+pub fn Match.sightings(self, side: Side) -> [Sighting] { @team(side).era.sightings }
+
+// What each comet is worth in this round, if this team signals it.
+pub fn Match.worths(self, side: Side) -> [Worth; 3] { sky.worths(@seed, @round)[Int(side)] }
+
+pub fn Match.signal(edit self, sender: Side, signal: Signal) {
+  claim fails == (old @phase != :signaling(sender) or @code(sender).read(signal) is none)
+  claim if fails { identical(self, old self) }
+  claim if succeeds {
+    identical(self, Match { ..old self, phase: :chasing(sender, signal) })
+  }
+
+  if @phase != :signaling(sender) { fail Refusal.out_of_turn }
+  if @code(sender).read(signal) is none { fail Refusal.no_wink }
+  @phase = :chasing(sender, signal)
+}
+
+// The partner flies to the comet that it read. If the chasers picked that one too, they get there
+// first.
+pub fn Match.chase(edit self, chaser: Side, chased: Comet) -> Race {
+  spec before = old self
+  spec sender_side = chaser.other()
+  claim succeeds == (before.phase is :chasing(from, _) and from == sender_side)
+  claim if fails { identical(self, old self) }
+  claim if succeeds {
+    before.phase == :chasing(sender_side, result.signal)
+      and before.code(sender_side).read(result.signal) == result.reading
+      and @sightings(sender_side)
+        == before.sightings(sender_side)
+          + [Sighting { signal: result.signal, claimed: result.reading.comet }]
+  }
+
+  // One team gets the comet's worth, and the same signal can't be raced for again.
+  claim if succeeds {
+    result.worth == before.worths(sender_side)[Int(result.reading.comet)]
+      and (result.winner == chaser) == (chased == result.reading.comet)
+      and @score(result.winner) == before.score(result.winner) + result.worth
+      and @score(result.winner.other()) == before.score(result.winner.other())
+      and @phase is not :chasing(_, _)
+  }
+
+  :chasing(sender, signal) = @phase else fail Refusal.out_of_turn
+  if sender == chaser { fail Refusal.out_of_turn }
+
+  reading = @code(sender).read(signal) else panic("a signal on its way can be read")
+  worth = @worths(sender)[Int(reading.comet)]
+  winner = if chased == reading.comet { chaser } else { sender }
+
+  @phase = phase_after(sender, is_last_round: @round == @rounds)
+  if @phase == :signaling(:player) { @round += 1 }
+  @teams[Int(winner)].score += worth
+
+  edit era = @teams[Int(sender)].era
+  era.sightings.push(Sighting { signal, claimed: reading.comet })
+  era.losses_in_a_row = if winner == sender { 0 } else { era.losses_in_a_row + 1 }
+
+  Race { signal, reading, chased, worth, winner }
+}
+
+table phase_after(sender: Side, is_last_round: Bool) -> Phase {
+  :player | _     => :signaling(:rivals)
+  :rivals | false => :signaling(:player)
+  :rivals | true  => :finished
+}

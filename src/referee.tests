@@ -1,0 +1,44 @@
+import ./samples { code_of, signal_of }
+
+const player_amber = "..**.*...."
+const rival_coral = "*....*****"
+
+fn new_match(rounds: Rounds = 2) -> Match {
+  Match(7, rounds, code_of("**.*", "*..*", ".*.*"), code_of("****", "*.*.", "...."))
+}
+
+// Plays a round in which the player signals Amber and the rivals signal Coral.
+fn Match.play_round(edit self, rivals_chase: Comet, player_chases: Comet) {
+  @signal(:player, signal_of(player_amber))
+  _ = @chase(:rivals, rivals_chase)
+  @signal(:rivals, signal_of(rival_coral))
+  _ = @chase(:player, player_chases)
+}
+
+test "a comet goes to the partner, unless the other team chased it" {
+  var game = new_match()
+  amber = game.worths(:player)[0]
+  coral = game.worths(:rivals)[2]
+  game.play_round(rivals_chase: :beryl, player_chases: :coral)
+  expect game.score(:player) == amber + coral and game.score(:rivals) == 0
+  expect game.sightings(:rivals) == [Sighting { signal: signal_of(rival_coral), claimed: :coral }]
+  expect game.team(:rivals).era.losses_in_a_row == 1
+}
+
+test "the match ends after its last round" {
+  var game = new_match()
+  game.play_round(:amber, :amber)
+  expect game.round == 2 and game.phase == :signaling(:player)
+  game.play_round(:amber, :amber)
+  expect game.round == 2 and game.phase == :finished
+  expect game.signal(:player, signal_of(player_amber)) fails :out_of_turn
+}
+
+test "moves out of turn, and signals without a wink, are refused" {
+  var game = new_match()
+  expect game.chase(:player, :amber) fails :out_of_turn
+  expect game.signal(:rivals, signal_of(rival_coral)) fails :out_of_turn
+  expect game.signal(:player, signal_of("..........")) fails :no_wink
+  game.signal(:player, signal_of(player_amber))
+  expect game.chase(:player, :amber) fails :out_of_turn
+}
