@@ -4,6 +4,8 @@ import ./flickers { Signal }
 import ./sky { Worth }
 import ./sleuth { Sighting }
 
+pub const change_cost = 5
+
 pub type Side = player | rivals
 
 pub table Side.other(self) -> Side {
@@ -16,7 +18,7 @@ pub type Rounds = Int where it >= 1, "must be at least 1"
 // A round is the player's signal and the rivals' chase, and then the other way around.
 pub type Phase = signaling(sender: Side) | chasing(sender: Side, signal: Signal) | finished
 
-pub type Refusal = out_of_turn | no_wink
+pub type Refusal = out_of_turn | no_wink | signal_on_its_way | match_is_over
 
 // The life of one code.
 pub type Era {
@@ -28,7 +30,11 @@ pub type Era {
   // Every comet that a partner claimed is the one that the code names for that signal.
   claim every sighting in @sightings { @code.comet_for(sighting.signal) == sighting.claimed }
 
-pub type Team { pub readonly score: Int = 0, pub readonly era: Era }
+pub type Team {
+  pub readonly score: Int = 0,  // This can go below zero, so nobody changes a code on the cheap.
+  pub readonly era: Era,
+  pub readonly past_eras: List<Era> = [],
+}
 
 // How a signal turned out.
 pub data Race { signal: Signal, reading: Reading, chased: Comet, worth: Worth, winner: Side }
@@ -46,6 +52,27 @@ pub type Match {
   claim if @phase is :chasing(sender, signal) {
     @teams[Int(sender)].era.code.read(signal) is not none
   }
+
+  // However a team comes by another code or a clean record, it pays.
+  claim every method {
+    every side: Side {
+      is_same_era(old self, self, side) or paid_for_change(old self, self, side)
+    }
+  }
+
+spec fn is_same_era(before: Match, after: Match, side: Side) -> Bool {
+  was = before.teams[Int(side)]
+  now = after.teams[Int(side)]
+  now.era.code == was.era.code
+    and now.past_eras == was.past_eras
+    and now.era.sightings.size >= was.era.sightings.size
+}
+
+spec fn paid_for_change(before: Match, after: Match, side: Side) -> Bool {
+  was = before.teams[Int(side)]
+  now = after.teams[Int(side)]
+  now.score == was.score - change_cost and now.past_eras == was.past_eras + [was.era]
+}
 
 pub fn Match.new(seed: Int, rounds: Rounds, player_code: Code, rival_code: Code) -> Match {
   Match { seed, rounds, teams: [new_team(player_code), new_team(rival_code)] }
@@ -123,4 +150,23 @@ table phase_after(sender: Side, is_last_round: Bool) -> Phase {
   :player | _     => :signaling(:rivals)
   :rivals | false => :signaling(:player)
   :rivals | true  => :finished
+}
+
+// Taking up the same winks again costs as much, and clears the record too, since the other team
+// can't tell.
+pub fn Match.change_code(edit self, side: Side, code: Code) {
+  claim fails == (old @phase is :finished or (old @phase is :chasing(sender, _) and sender == side))
+  claim if fails { identical(self, old self) }
+  claim if succeeds {
+    paid_for_change(old self, self, side)
+      and @team(side).era == Era { code, first_round: @round }
+      and @team(side.other()) == (old self).team(side.other())
+  }
+
+  if @phase is :finished { fail Refusal.match_is_over }
+  if @phase is :chasing(sender, _) and sender == side { fail Refusal.signal_on_its_way }
+
+  edit team = @teams[Int(side)]
+  team.score -= change_cost
+  team.past_eras.push(replace(edit team.era, Era { code, first_round: @round }))
 }

@@ -42,3 +42,32 @@ test "moves out of turn, and signals without a wink, are refused" {
   game.signal(:player, signal_of(player_amber))
   expect game.chase(:player, :amber) fails :out_of_turn
 }
+
+test "every change costs 5 points, even from a score of zero, and even to the same code" {
+  var game = new_match()
+  game.change_code(:player, code_of("*...", ".*..", "..*."))
+  expect game.score(:player) == -5
+  game.change_code(:player, game.code(:player))
+  expect game.score(:player) == -10 and game.score(:rivals) == 0
+  expect game.team(:player).past_eras.size == 2
+}
+
+test "after a change, the partner reads by the new code, and the record starts again" {
+  var game = new_match()
+  game.play_round(:amber, :amber)
+  game.change_code(:player, code_of("*..*", ".*.*", "**.*"))
+  expect game.sightings(:player).is_empty() and game.sightings(:rivals).size == 1
+  game.signal(:player, signal_of(player_amber))
+  expect game.chase(:rivals, :amber).reading.comet == :coral
+}
+
+test "a code can't change under a signal that's on its way, or after the match" {
+  var game = new_match(rounds: 1)
+  other = code_of("*...", ".*..", "..*.")
+  game.signal(:player, signal_of(player_amber))
+  expect game.change_code(:player, other) fails :signal_on_its_way
+
+  game = new_match(rounds: 1)
+  game.play_round(:amber, :amber)
+  expect game.change_code(:player, other) fails :match_is_over
+}
