@@ -5,6 +5,8 @@ import ./sky { Worth }
 import ./sleuth { Sighting }
 
 pub const change_cost = 5
+pub const guess_prize = 6
+pub const guess_penalty = 2
 
 pub type Side = player | rivals
 
@@ -18,7 +20,10 @@ pub type Rounds = Int where it >= 1, "must be at least 1"
 // A round is the player's signal and the rivals' chase, and then the other way around.
 pub type Phase = signaling(sender: Side) | chasing(sender: Side, signal: Signal) | finished
 
-pub type Refusal = out_of_turn | no_wink | signal_on_its_way | match_is_over
+pub type Refusal = out_of_turn | no_wink | signal_on_its_way | match_is_over | already_guessed
+
+// The moment that a code was guessed, and how many of its signals had been claimed by then.
+pub data Guessed { round: Int, signals_seen: Int }
 
 // The life of one code.
 pub type Era {
@@ -26,6 +31,7 @@ pub type Era {
   pub readonly first_round: Int,
   pub readonly sightings: List<Sighting> = [],
   pub readonly losses_in_a_row: Int = 0,
+  pub readonly guessed: Guessed? = none,
 }
   // Every comet that a partner claimed is the one that the code names for that signal.
   claim every sighting in @sightings { @code.comet_for(sighting.signal) == sighting.claimed }
@@ -59,6 +65,18 @@ pub type Match {
       is_same_era(old self, self, side) or paid_for_change(old self, self, side)
     }
   }
+
+  // A code that was guessed stays guessed, at that same moment.
+  claim every method {
+    every side: Side {
+      keeps_guess((old @teams)[Int(side)].era, @teams[Int(side)].era)
+        or paid_for_change(old self, self, side)
+    }
+  }
+
+spec fn keeps_guess(was: Era, now: Era) -> Bool {
+  was.guessed is none or now.guessed == was.guessed
+}
 
 spec fn is_same_era(before: Match, after: Match, side: Side) -> Bool {
   was = before.teams[Int(side)]
@@ -128,6 +146,8 @@ pub fn Match.chase(edit self, chaser: Side, chased: Comet) -> Race {
       and @phase is not :chasing(_, _)
   }
 
+  claim every side: Side { @team(side).era.guessed == before.team(side).era.guessed }
+
   :chasing(sender, signal) = @phase else fail Refusal.out_of_turn
   if sender == chaser { fail Refusal.out_of_turn }
 
@@ -169,4 +189,41 @@ pub fn Match.change_code(edit self, side: Side, code: Code) {
   edit team = @teams[Int(side)]
   team.score -= change_cost
   team.past_eras.push(replace(edit team.era, Era { code, first_round: @round }))
+}
+
+// Names the other team's code, and returns whether that's right. This is allowed at any time, even
+// after the last round, so that the last signal is worth studying too.
+pub fn Match.guess(edit self, guesser: Side, code: Code) -> Bool {
+  spec before = old self
+  spec target = before.team(guesser.other())
+  claim fails == (target.era.guessed is not none)
+  claim if fails { identical(self, before) }
+  claim if succeeds {
+    result == (code == target.era.code)
+      and @score(guesser)
+        == before.score(guesser) + if result { guess_prize } else { -guess_penalty }
+      and @score(guesser.other()) == target.score
+      and @team(guesser).era == before.team(guesser).era
+  }
+
+  claim if succeeds {
+    @team(guesser.other()).era.guessed
+      == if result {
+        some(Guessed { round: before.round, signals_seen: target.era.sightings.size })
+      } else {
+        none
+      }
+  }
+
+  edit era = @teams[Int(guesser.other())].era
+  if era.guessed is not none { fail Refusal.already_guessed }
+
+  is_right = code == era.code
+  if is_right {
+    era.guessed = Guessed { round: @round, signals_seen: era.sightings.size }
+  }
+
+  @teams[Int(guesser)].score += if is_right { guess_prize } else { -guess_penalty }
+
+  is_right
 }

@@ -71,3 +71,25 @@ test "a code can't change under a signal that's on its way, or after the match" 
   game.play_round(:amber, :amber)
   expect game.change_code(:player, other) fails :match_is_over
 }
+
+test "a wrong guess costs 2, and a right one wins 6, once" {
+  var game = new_match()
+  game.play_round(rivals_chase: :amber, player_chases: :amber)
+  expect not game.guess(:player, code_of("****", "....", "*.*."))
+  expect game.score(:player) == -2 and game.team(:rivals).era.guessed is none
+
+  expect game.guess(:player, code_of("****", "*.*.", "...."))
+  expect game.score(:player) == 4
+  expect game.team(:rivals).era.guessed == Guessed { round: 2, signals_seen: 1 }
+  expect game.guess(:player, code_of("****", "*.*.", "....")) fails :already_guessed
+}
+
+test "a new code can be guessed afresh, and the old one keeps its moment" {
+  var game = new_match()
+  expect game.guess(:rivals, game.code(:player))
+  game.change_code(:player, code_of("*...", ".*..", "..*."))
+  game.play_round(:beryl, :beryl)
+  expect game.guess(:rivals, game.code(:player))
+  expect game.team(:player).past_eras[0].guessed == Guessed { round: 1, signals_seen: 0 }
+  expect game.team(:player).era.guessed == Guessed { round: 2, signals_seen: 1 }
+}
