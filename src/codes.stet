@@ -1,5 +1,6 @@
 // The code that two partners agree on, and how a signal is read by it.
-import ./flickers { Place, Signal, Wink, places, wink_at }
+import random { Rng }
+import ./flickers { Place, Signal, Wink, all_winks, places, wink_at }
 
 pub table Comet | title: Str {
   amber         | "Amber"
@@ -28,6 +29,11 @@ pub fn Code.new(winks: [Wink; 3]) -> Code {
   if amber == coral { fail Ambiguous { first: :amber, second: :coral } }
   if beryl == coral { fail Ambiguous { first: :beryl, second: :coral } }
   Code { winks }
+}
+
+pub fn Code.random(edit dice: Rng) -> Code {
+  winks = dice.sample(all_winks, 3)
+  Code([winks[0], winks[1], winks[2]]) catch _ { panic("a sample has no repeats") }
 }
 
 pub fn Code.wink(self, comet: Comet) -> Wink { @winks[Int(comet)] }

@@ -19,7 +19,7 @@ pub fn Suspects.new(sightings: [Sighting]) -> Suspects {
   Suspects { codes: all_codes().filter(code => explains(code, sightings)) }
 }
 
-pub fn all_codes() -> List<Code> {
+fn all_codes() -> List<Code> {
   claim every code: Code { result.has(code) }
 
   proof flickers.no_wink_is_left_out()

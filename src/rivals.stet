@@ -1,0 +1,75 @@
+// How the computer's team plays. These functions are never given the match, only what their team
+// is entitled to know.
+import random { Rng }
+import ./codes { Code, Comet }
+import ./decoys
+import ./flickers { Signal }
+import ./sky { Worth }
+import ./sleuth { Sighting, Suspects }
+
+// whims: the percentage of chases that ignore the evidence.
+// focus: how strongly the other chases favor the likeliest comet.
+// drafts: how many signals are tried for each comet, in search of a misleading one.
+// patience: how many comets they'll lose in a row before they change their code.
+pub table Level | whims: Int | focus: Int | drafts: Int | patience: Int {
+  dozy          | 50         | 1          | 1           | 6
+  keen          | 10         | 1          | 1           | 4
+  ruthless      | 0          | 3          | 4           | 3
+}
+
+// With fewer signals than this to come, a new code wouldn't earn back its cost.
+const signals_to_repay_change = 3
+
+// Picks the comet to race for. There's some chance in it, so that the player can't steer them.
+pub fn chase(level: Level, sightings: [Sighting], signal: Signal, edit dice: Rng) -> Comet {
+  if dice.below(100) < level.whims { return Comet.all[dice.below(Comet.all.size)] }
+
+  weights = Suspects(sightings).votes(signal).map(votes => F64(votes.pow(level.focus)))
+  Comet.all[dice.weighted(weights) else panic("the real code reads the signal")]
+}
+
+// They only name a code when no other fits, so they never learn anything from a verdict.
+pub fn guess(sightings: [Sighting]) -> Code? {
+  claim if result is some(named) {
+    every code: Code { sleuth.explains(code, sightings) == (code == named) }
+  }
+
+  [only] = Suspects(sightings).codes else return none
+  only
+}
+
+// Picks a comet and its signal, by weighing the comet's worth against what the player could know.
+pub fn compose(
+  level: Level,
+  code: Code,
+  own_sightings: [Sighting],
+  worths: [Worth; 3],
+  edit dice: Rng,
+) -> Signal {
+  suspects = Suspects(own_sightings)
+  var drafts = List<(Signal, F64)>()
+  for comet in Comet.all {
+    for _ in 0..level.drafts {
+      signal = decoys.bury(code, comet, edit dice)
+      drafts.push((signal, expected_lead(worths[Int(comet)], comet, suspects.votes(signal))))
+    }
+  }
+
+  (best, _) = drafts.max_by(((_, lead)) => lead) else panic("every level makes a draft")
+  best
+}
+
+// A comet that's lost counts against its senders, since the other team gets it.
+fn expected_lead(worth: Worth, comet: Comet, votes: [Int; 3]) -> F64 {
+  risk = F64(votes[Int(comet)]) / F64(votes.sum())
+  F64(worth) * (1.0 - 2.0 * risk)
+}
+
+pub fn wants_change(
+  level: Level,
+  is_guessed: Bool,
+  losses_in_a_row: Int,
+  signals_left: Int,
+) -> Bool {
+  signals_left >= signals_to_repay_change and (is_guessed or losses_in_a_row >= level.patience)
+}

@@ -1,0 +1,50 @@
+import ./samples { code_of, signal_of }
+
+// Three signals that each hold a single pattern, and so give the whole code away.
+fn giveaways() -> List<Sighting> {
+  [
+    Sighting { signal: signal_of(".........."), claimed: :amber },
+    Sighting { signal: signal_of("**********"), claimed: :beryl },
+    Sighting { signal: signal_of("*........."), claimed: :coral },
+  ]
+}
+
+test "they name a code as soon as it's the only one that fits" {
+  expect guess(giveaways()[..2]) is none
+  expect guess(giveaways()) == code_of("....", "****", "*...")
+}
+
+test "ruthless rivals never miss once they know the code" (seed: Int) {
+  var dice = random.new(seed)
+  expect chase(:ruthless, giveaways(), signal_of(".*.****..."), edit dice) == :beryl
+}
+
+test "with nothing to go on, they chase every comet" {
+  level = each(Level.all)
+  var dice = random.new(1), chased = Set<Comet>()
+  for _ in 0..20 {
+    chased.add(chase(level, [], signal_of(".*.****..."), edit dice))
+  }
+
+  expect chased.size == 3
+}
+
+test "they go for the richest comet with a fresh code, and risk the poorest with a spent one" {
+  level = each(Level.all)
+  code = code_of("....", "****", "*...")
+  var dice = random.new(1)
+  expect code.comet_for(compose(level, code, [], [2, 6, 4], edit dice)) == :beryl
+  expect code.comet_for(compose(level, code, giveaways(), [2, 6, 4], edit dice)) == :amber
+}
+
+test "they change a code that's guessed or losing, unless it's too late to pay" {
+  expect wants_change(:keen, is_guessed: true, losses_in_a_row: 0, signals_left: 3)
+  expect wants_change(:keen, is_guessed: false, losses_in_a_row: 4, signals_left: 3)
+  expect not wants_change(:keen, is_guessed: false, losses_in_a_row: 3, signals_left: 9)
+  expect not wants_change(:keen, is_guessed: true, losses_in_a_row: 9, signals_left: 2)
+}
+
+test "a random code can always be made" (seed: Int) {
+  var dice = random.new(seed)
+  expect Set.of(Code.random(edit dice).winks).size == 3
+}
