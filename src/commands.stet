@@ -1,0 +1,84 @@
+// Turns a line that the player typed into a command.
+import ./codes { Comet }
+import ./flickers { Flicker, Signal, Wink, signal_size, wink_size }
+import ./referee { Side }
+
+pub type CodeChoice = random | typed([Wink; 3])
+
+pub type Command =
+  | agree(CodeChoice)
+  | pick(Comet)  // A comet's name alone, which sends or chases it as the turn requires.
+  | bury(comet: Comet, decoys: List<List<Flicker>>)
+  | send(Signal)
+  | chase(Comet)
+  | change(CodeChoice)
+  | guess([Wink; 3])
+  | try_out([Wink; 3])
+  | study(Side)
+  | look
+  | help
+  | quit
+
+pub table Typo | advice: Str {
+  unknown      | "That isn't a command. Type help to list them."
+  bad_comet    | "Name one comet: amber, beryl or coral (or just a, b or c)."
+  bad_code     | "A code is three winks of four flickers each, such as **.* *..* .*.*"
+  bad_signal   | "Name a comet, or give all ten flickers, such as ..**.*...*"
+  bad_decoy    | "A decoy is a run of flickers, such as *..*"
+  bad_change   | "Type change and three winks, or type change random."
+}
+
+pub fn parse(line: Str) -> Command {
+  lowered = line.lower_ascii().replace(",", " ")
+  words = lowered.words().list()
+  match words {
+    [] | ["look"] => :look
+    ["help" | "?" | "rules"] => :help
+    ["quit" | "done" | "exit"] => :quit
+    ["study"] => :study(:rivals)
+    ["study", "mine"] => :study(:player)
+    ["random"] => :agree(:random)
+    ["change"] => fail Typo.bad_change
+    ["change", "random"] => :change(:random)
+    ["change", ..] => :change(:typed(parse_winks(words[1..])))
+    ["guess", ..] => :guess(parse_winks(words[1..]))
+    ["try", ..] => :try_out(parse_winks(words[1..]))
+    ["chase", name] => :chase(comet_named(name) else fail Typo.bad_comet)
+    ["chase", ..] => fail Typo.bad_comet
+    ["send", ..] => parse_sending(words[1..])
+    [first, ..] => parse_shorthand(first, words)
+  }
+}
+
+// A comet, a signal or a first code can be typed with no command in front.
+fn parse_shorthand(first: Str, words: [Str]) -> Command {
+  if comet_named(first) is some(comet) {
+    return if words.size == 1 { :pick(comet) } else { parse_sending(words) }
+  }
+
+  run = flickers.parse(first) else fail Typo.unknown
+  if words.size == 1 and run.size > wink_size { return parse_sending(words) }
+  :agree(:typed(parse_winks(words)))
+}
+
+fn parse_sending(words: [Str]) -> Command {
+  first = words.first() else fail Typo.bad_signal
+  if comet_named(first) is some(comet) {
+    return :bury(comet, words[1..].map(word => flickers.parse(word) else fail Typo.bad_decoy))
+  }
+
+  :send(flickers.parse_exactly<signal_size>(words.join("")) else fail Typo.bad_signal)
+}
+
+fn parse_winks(words: [Str]) -> [Wink; 3] {
+  [amber, beryl, coral] = words else fail Typo.bad_code
+  [parse_wink(amber), parse_wink(beryl), parse_wink(coral)]
+}
+
+fn parse_wink(word: Str) -> Wink {
+  flickers.parse_exactly<wink_size>(word) else fail Typo.bad_code
+}
+
+fn comet_named(word: Str) -> Comet? {
+  Comet.all.first_where(comet => word == comet.name or word == comet.name[..1])
+}

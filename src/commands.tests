@@ -1,0 +1,38 @@
+import ./samples { code_of, signal_of }
+
+expect parse("") == :look
+expect parse("  HELP ") == :help
+expect parse("study mine") == :study(:player)
+expect parse("dance") fails :unknown
+
+test "a code is three winks" {
+  winks = code_of("**.*", "*..*", ".*.*").winks
+  expect parse("**.* *..* .*.*") == :agree(:typed(winks))
+  expect parse("change 1101, 1001, 0101") == :change(:typed(winks))
+  expect parse("guess **.* *..* .*.*") == :guess(winks)
+  expect parse("try **.* *..* .*.*") == :try_out(winks)
+  expect parse(each("**.*", "**.* *..*", "guess **.* *..* .*.", "try a b c")) fails :bad_code
+}
+
+test "a change, which costs points, has to say what to change to" {
+  expect parse("change") fails :bad_change
+  expect parse("change random") == :change(:random)
+}
+
+test "a signal is a comet with any decoys, or all ten flickers" {
+  expect parse("B") == :pick(:beryl)
+  expect parse("send coral") == :bury(:coral, [])
+  expect parse(each("send a *. *", "amber *. *")) == :bury(:amber, [[:bright, :dark], [:bright]])
+  expect parse(each("..**.*...*", "send .. **.* ...*")) == :send(signal_of("..**.*...*"))
+  expect parse(each("send", "send ..**.*...", "..**.*...**", "send mars")) fails :bad_signal
+  expect parse("send a b") fails :bad_decoy
+}
+
+test "a chase names one comet" {
+  expect parse("chase c") == :chase(:coral)
+  expect parse(each("chase", "chase a b", "chase mars")) fails :bad_comet
+}
+
+test "no line makes the parser panic" (line: Text) {
+  _ = parse(line) catch _ { Command.look }
+}
