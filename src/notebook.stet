@@ -1,0 +1,90 @@
+// The player's aids to code breaking. They're made from sightings, so they can't leak a code.
+import ./codes { Code, Comet, Reading }
+import ./flickers { Signal, all_winks, show, wink_size }
+import ./sleuth { Sighting, Suspects }
+
+// These keep a line within 80 columns.
+const signals_per_row = 5
+const winks_per_row = 10
+
+// With this few codes left, it's more use to see them whole.
+const few_codes = 4
+
+pub fn show_code(code: Code) -> Text { code.winks.map(wink => show(wink)).join("  ") }
+
+// Puts brackets around the wink that was read.
+pub fn show_reading(signal: Signal, reading: Reading) -> Text {
+  end = reading.place + wink_size
+  "{show(signal[..reading.place])}[{show(signal[reading.place..end])}]{show(signal[end..])}"
+}
+
+// Lists signals by the comet that each led to.
+pub fn signals(sightings: [Sighting]) -> List<Text> {
+  Comet.all.flat_map(comet => {
+    own = sightings.filter(sighting => sighting.claimed == comet)
+    rows(comet, own.map(sighting => show(sighting.signal)), signals_per_row)
+  })
+}
+
+pub fn suspects(sightings: [Sighting]) -> List<Text> {
+  found = Suspects(sightings)
+  if found.codes.size <= few_codes {
+    heading = if found.codes.size == 1 { "one code fits" } else { "{found.codes.size} codes fit" }
+    return ["Only {heading} (Amber, Beryl, Coral):"]
+      + found.codes.map(code => "  {show_code(code)}")
+  }
+
+  var lines: List<Text> = [
+    "{found.codes.size.with_commas()} codes fit. Possible winks, likeliest first:",
+  ]
+  for comet in Comet.all {
+    winks = found.winks_for(comet)
+    cells: List<Text> = if winks.size == all_winks.size {
+      ["any"]
+    } else {
+      winks.map(wink => show(wink))
+    }
+
+    lines += rows(comet, cells, winks_per_row)
+  }
+
+  lines
+}
+
+// Shows how a supposed code would have read each signal, and how it reads one that's on its way.
+pub fn trial(code: Code, sightings: [Sighting], on_its_way: Signal?) -> List<Text> {
+  var lines = List<Text>()
+  for sighting in sightings {
+    agrees = code.comet_for(sighting.signal) == sighting.claimed
+    verdict = if agrees { "as they claimed" } else { "but they claimed {sighting.claimed.title}" }
+    lines.push("  {describe(code, sighting.signal)}, {verdict}")
+  }
+
+  if on_its_way is some(signal) { lines.push("  {describe(code, signal)} (the new signal)") }
+
+  lines.push(
+    if sleuth.explains(code, sightings) {
+      "That code fits every claim so far."
+    } else {
+      "That can't be their code."
+    }
+  )
+  lines
+}
+
+fn describe(code: Code, signal: Signal) -> Text {
+  reading = code.read(signal) else return " {show(signal)}   has no wink"
+  "{show_reading(signal, reading)}  means {reading.comet.title}"
+}
+
+fn rows(comet: Comet, cells: [Text], per_row: Size) -> List<Text> {
+  if cells.is_empty() { return ["  {comet.title}  none yet"] }
+
+  var lines = List<Text>()
+  for row in cells.chunks(per_row) {
+    label = if lines.is_empty() { comet.title } else { "     " }
+    lines.push("  {label}  {row.join("  ")}")
+  }
+
+  lines
+}
