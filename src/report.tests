@@ -1,0 +1,47 @@
+import ./codes { Comet }
+import ./samples { code_of, signal_of }
+
+// With this seed, the player's Amber is worth 4 and then 3, and the rivals' Coral 2 and then 4.
+fn new_match(rounds: Int) -> Match {
+  Match(7, rounds, code_of("**.*", "*..*", ".*.*"), code_of("****", "*.*.", "...."))
+}
+
+fn play_round(edit board: Match, rivals_chase: Comet, player_chases: Comet) {
+  board.signal(:player, signal_of("..**.*...."))
+  _ = board.chase(:rivals, rivals_chase)
+  board.signal(:rivals, signal_of("*....*****"))
+  _ = board.chase(:player, player_chases)
+}
+
+test "the report has every code, and the moment that each was guessed" {
+  var board = new_match(2)
+  play_round(edit board, :beryl, :coral)
+  expect board.guess(:player, board.code(:rivals))
+  board.change_code(:rivals, code_of("**..", "*.*.", "...."))
+  play_round(edit board, :beryl, :coral)
+  expect board.guess(:rivals, board.code(:player))
+  expect closing(board) == [
+    "=== The comets have passed ===",
+    "You 19, Rivals 1. Your planets win by 18!",
+    "",
+    "Your code         Amber Beryl Coral",
+    "  from round 1    **.*  *..*  .*.*   guessed in round 2, after 2 signals",
+    "",
+    "The rivals' code  Amber Beryl Coral",
+    "  from round 1    ****  *.*.  ....   guessed in round 2, after 1 signal",
+    "  from round 2    **..  *.*.  ....   never guessed (880 codes still fit)",
+  ]
+}
+
+test "the rivals can win, and a match can be drawn" {
+  var board = new_match(1)
+  play_round(edit board, :beryl, :amber)
+  expect not board.guess(:player, board.code(:player))
+  expect closing(board)[1] == "You 2, Rivals 2. It's a draw."
+  expect not board.guess(:player, board.code(:player))
+  expect closing(board)[1] == "You 0, Rivals 2. The rivals win by 2."
+}
+
+test "a match that's left early has no winner" {
+  expect closing(new_match(5))[..2] == ["=== Stopped in round 1 of 5 ===", "You 0, Rivals 0."]
+}
