@@ -104,6 +104,8 @@ pub fn Match.score(self, side: Side) -> Int { @team(side).score }
 
 pub fn Match.code(self, side: Side) -> Code { @team(side).era.code }
 
+pub fn Match.is_guessed(self, side: Side) -> Bool { @team(side).era.guessed is not none }
+
 // What a team has shown in public since it took up its code.
 pub fn Match.sightings(self, side: Side) -> [Sighting] { @team(side).era.sightings }
 

@@ -1,0 +1,86 @@
+// A match between the player and the computer. Each of the player's moves is followed by whatever
+// the rivals do before the player's next one.
+import random { Rng }
+import ./codes { Code, Comet }
+import ./decoys
+import ./flickers { Flicker, Signal }
+import ./referee { Match, Race, Rounds, Side }
+import ./rivals { Level }
+
+pub data Settings { seed: Int, rounds: Rounds, level: Level }
+
+pub type Event =
+  | raced(sender: Side, race: Race)
+  | changed(Side)
+  | guessed(guesser: Side, code: Code, is_right: Bool)
+
+pub type NoRoomForDecoys {}
+
+// The teams have separate dice, or the rivals' luck would depend on the player's code.
+pub type Game { level: Level, pub readonly board: Match, player_dice: Rng, rival_dice: Rng }
+
+// The partner makes up a code if the player doesn't give one.
+pub fn Game.new(settings: Settings, code: Code?) -> Game {
+  // The sky has the streams from 1 up.
+  var player_dice = random.stream(settings.seed, 0), rival_dice = random.stream(settings.seed, -1)
+  player_code = code else Code.random(edit player_dice)
+  board = Match(settings.seed, settings.rounds, player_code, Code.random(edit rival_dice))
+  Game { level: settings.level, board, player_dice, rival_dice }
+}
+
+pub fn Game.send_comet(edit self, comet: Comet, runs: [List<Flicker>]) -> List<Event> {
+  if @board.phase != :signaling(:player) { fail referee.Refusal.out_of_turn }
+
+  signal = decoys.bury_with(@board.code(:player), comet, runs, edit @player_dice)
+    else fail NoRoomForDecoys {}
+  @send(signal)
+}
+
+pub fn Game.send(edit self, signal: Signal) -> List<Event> {
+  @board.signal(:player, signal)
+
+  // Once the player's signal is accepted, the rivals are on turn until they've sent theirs.
+  (@rivals_hunt(signal) + @rivals_signal()) catch _ { panic("the rivals made an illegal move") }
+}
+
+pub fn Game.chase(edit self, comet: Comet) -> Event {
+  :raced(:rivals, @board.chase(:player, comet))
+}
+
+pub fn Game.change_code(edit self, code: Code?) -> Event {
+  @board.change_code(:player, code else Code.random(edit @player_dice))
+  :changed(:player)
+}
+
+pub fn Game.guess(edit self, code: Code) -> Event {
+  :guessed(:player, code, @board.guess(:player, code))
+}
+
+// The rivals race for a comet, and then name the player's code if that race gave it away.
+fn Game.rivals_hunt(edit self, signal: Signal) -> List<Event> {
+  chased = rivals.chase(@level, @board.sightings(:player), signal, edit @rival_dice)
+  var events: List<Event> = [:raced(:player, @board.chase(:rivals, chased))]
+
+  if not @board.is_guessed(:player) and rivals.guess(@board.sightings(:player)) is some(code) {
+    events.push(:guessed(:rivals, code, @board.guess(:rivals, code)))
+  }
+
+  events
+}
+
+fn Game.rivals_signal(edit self) -> List<Event> {
+  var events = List<Event>()
+  losses_in_a_row = @board.team(:rivals).era.losses_in_a_row
+  signals_left = @board.rounds - @board.round + 1
+  if rivals.wants_change(@level, @board.is_guessed(:rivals), losses_in_a_row, signals_left) {
+    @board.change_code(:rivals, Code.random(edit @rival_dice))
+    events.push(:changed(:rivals))
+  }
+
+  code = @board.code(:rivals)
+  worths = @board.worths(:rivals)
+  signal = rivals.compose(@level, code, @board.sightings(:rivals), worths, edit @rival_dice)
+  @board.signal(:rivals, signal)
+
+  events
+}
