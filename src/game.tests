@@ -57,8 +57,8 @@ test "the rivals pay to change a code that the player has guessed" {
 }
 
 // A sensible player, who sends the richest comet in random decoys, follows the notebook, and
-// changes a code that's losing. Returns the player's lead at the end.
-fn play_sensibly(seed: Int, level: Level) -> Int {
+// changes a code that's losing.
+fn play_sensibly(seed: Int, level: Level) -> Match {
   var game = new_game(seed, level)
   while game.board.phase != :finished {
     if game.board.team(:player).era.losses_in_a_row >= 2
@@ -78,5 +78,15 @@ fn play_sensibly(seed: Int, level: Level) -> Int {
     }
   }
 
-  game.board.score(:player) - game.board.score(:rivals)
+  game.board
+}
+
+test "sensible play mostly beats dozy rivals, is even with keen ones, and loses to ruthless ones" {
+  set_time_limit(120s)
+  [dozy, keen, ruthless] = Level.all.map(level => {
+    boards = List.filled_by(40, seed => play_sensibly(seed, level))
+    boards.count(board => board.score(:player) > board.score(:rivals))
+  }) else panic("there are three levels")
+
+  expect dozy >= 30 and 12 <= keen <= 28 and ruthless <= 10
 }

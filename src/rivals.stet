@@ -10,11 +10,12 @@ import ./sleuth { Sighting, Suspects }
 // whims: the percentage of chases that ignore the evidence.
 // focus: how strongly the other chases favor the likeliest comet.
 // drafts: how many signals are tried for each comet, in search of a misleading one.
-// patience: how many comets they'll lose in a row before they change their code.
-pub table Level | whims: Int | focus: Int | drafts: Int | patience: Int {
-  dozy          | 50         | 1          | 1           | 6
-  keen          | 10         | 1          | 1           | 4
-  ruthless      | 0          | 3          | 4           | 3
+// caution: how many times a comet's worth they feel its loss. It's really 2, as the player gains
+// it. patience: how many comets they'll lose in a row before they change their code.
+pub table Level | whims: Int | focus: Int | drafts: Int | caution: Int | patience: Int {
+  dozy          | 65         | 1          | 1           | 0            | 6
+  keen          | 35         | 1          | 1           | 1            | 4
+  ruthless      | 0          | 3          | 3           | 2            | 3
 }
 
 // With fewer signals than this to come, a new code wouldn't earn back its cost.
@@ -51,19 +52,16 @@ pub fn compose(
   for comet in Comet.all {
     for _ in 0..level.drafts {
       signal = decoys.bury(code, comet, edit dice)
-      drafts.push((signal, expected_lead(worths[Int(comet)], comet, suspects.votes(signal))))
+      risk = share(suspects.votes(signal), comet)
+      drafts.push((signal, F64(worths[Int(comet)]) * (1.0 - F64(level.caution) * risk)))
     }
   }
 
-  (best, _) = drafts.max_by(((_, lead)) => lead) else panic("every level makes a draft")
+  (best, _) = drafts.max_by(((_, appeal)) => appeal) else panic("every level makes a draft")
   best
 }
 
-// A comet that's lost counts against its senders, since the other team gets it.
-fn expected_lead(worth: Worth, comet: Comet, votes: [Int; 3]) -> F64 {
-  risk = F64(votes[Int(comet)]) / F64(votes.sum())
-  F64(worth) * (1.0 - 2.0 * risk)
-}
+fn share(votes: [Int; 3], comet: Comet) -> F64 { F64(votes[Int(comet)]) / F64(votes.sum()) }
 
 pub fn wants_change(
   level: Level,

@@ -29,12 +29,17 @@ test "with nothing to go on, they chase every comet" {
   expect chased.size == 3
 }
 
-test "they go for the richest comet with a fresh code, and risk the poorest with a spent one" {
-  level = each(Level.all)
+test "they go for the richest comet with a fresh code" {
   code = code_of("....", "****", "*...")
   var dice = random.new(1)
-  expect code.comet_for(compose(level, code, [], [2, 6, 4], edit dice)) == :beryl
-  expect code.comet_for(compose(level, code, giveaways(), [2, 6, 4], edit dice)) == :amber
+  expect code.comet_for(compose(each(Level.all), code, [], [2, 6, 4], edit dice)) == :beryl
+}
+
+test "with a spent code, ruthless rivals risk the poorest comet, and dozy ones don't notice" {
+  code = code_of("....", "****", "*...")
+  var dice = random.new(1)
+  expect code.comet_for(compose(:ruthless, code, giveaways(), [2, 6, 4], edit dice)) == :amber
+  expect code.comet_for(compose(:dozy, code, giveaways(), [2, 6, 4], edit dice)) == :beryl
 }
 
 test "they change a code that's guessed or losing, unless it's too late to pay" {
