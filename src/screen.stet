@@ -1,0 +1,137 @@
+// What the player is told during a match.
+import ./codes { Comet }
+import ./flickers { Signal, show }
+import ./game { Event }
+import ./notebook
+import ./referee { Match, Race, Refusal, change_cost, guess_penalty, guess_prize }
+import ./report
+import ./sleuth { Suspects }
+
+pub const welcome = """
+  *  .  A WINK BETWEEN PLANETS  .  *
+
+  Three comets pass each round: Amber, Beryl and Coral. You dim your sun to tell
+  a friendly planet which one to claim, in ten flickers, bright (*) or dark (.).
+
+  Your code gives each comet a wink of four flickers. Your partner reads from the
+  left and follows the FIRST wink that it finds. All the rest is decoy:
+
+      if Amber is **.*  then  ..**.*...*  reads as  ..[**.*]...*
+
+  Two rival planets study your signals and claims. If they pick the same comet,
+  they get there first and take its points. Then it's your turn to hunt them.
+  """
+
+pub const code_request = """
+  Give your partner three different winks, for Amber, Beryl and Coral,
+  such as  **.* *..* .*.*  (or type random, or help).
+  """
+
+pub const help = """
+  On your turn
+    amber             signal a comet, in random decoys (a, b and c work too)
+    amber *..* ***    the same, with decoys of your choice somewhere in it
+    ..**.*...*        send exactly these ten flickers (1 and 0 work too)
+  On theirs
+    amber             race the rivals to this comet
+  At any time
+    study             the rivals' signals, and the winks that still fit them
+    study mine        what the rivals can work out about your code
+    try A B C         read their signals by these three winks, for free
+    guess A B C       name their code: +{guess_prize} if it's right, -{guess_penalty} if not
+    change A B C      take a new code, or change random. It costs {change_cost} points
+    look, help, quit
+
+  A partner follows the first wink in a signal, so later winks make good decoys.
+  A wink that's buried deep is harder to chase, but it shows that nothing before
+  it is a wink. A change of code is public, and makes the old signals useless.
+  """
+
+// Shows what the player needs for the next move, and asks for it.
+pub fn prompt(board: Match) -> List<Text> {
+  match board.phase {
+    :signaling(_) => signal_prompt(board)
+    :chasing(_, signal) => chase_prompt(board, signal)
+    :finished => [
+      "That was the last comet. You can still study and guess their code. Then type done.",
+    ]
+  }
+}
+
+fn signal_prompt(board: Match) -> List<Text> {
+  worths = board.worths(:player)
+  ["=== Round {board.round} of {board.rounds} ===  {report.scores(board)}"]
+    + Comet.all.map(
+      comet => "  {comet.title}  {show(board.code(:player).wink(comet))}  worth {worths[Int(comet)]}"
+    )
+    + [
+      "{exposure(board)} A change costs {change_cost} points.",
+      "Your signal? (a comet, or ten flickers)",
+    ]
+}
+
+fn exposure(board: Match) -> Text {
+  if board.is_guessed(:player) { return "The rivals know your code!" }
+  if board.sightings(:player).is_empty() { return "Your code is fresh." }
+
+  "{Suspects(board.sightings(:player)).codes.size.with_commas()} codes fit your signals."
+}
+
+fn chase_prompt(board: Match, signal: Signal) -> List<Text> {
+  sightings = board.sightings(:rivals)
+  var lines = List<Text>()
+  if board.is_guessed(:rivals) {
+    lines.push(
+      "You know their code (Amber, Beryl, Coral):  {notebook.show_code(board.code(:rivals))}"
+    )
+  } else if not sightings.is_empty() {
+    lines = ["The rivals' past signals:"] + notebook.signals(sightings)
+  }
+
+  lines + ["Their sun flickers  {show(signal)}", "Which comet will you race them to? (or study)"]
+}
+
+pub fn tell(event: Event) -> List<Text> {
+  match event {
+    :raced(:player, race) => tell_own_race(race)
+    :raced(:rivals, race) => [tell_rival_race(race)]
+    :changed(:player) => ["You pay {change_cost} points, and your partner learns the new code."]
+    :changed(:rivals) => [
+      "The rivals pay {change_cost} points to change their code. Your notes start again.",
+    ]
+    :guessed(:player, _, true) => ["That's their code! You gain {guess_prize} points."]
+    :guessed(:player, _, false) => ["That isn't their code. You lose {guess_penalty} points."]
+    :guessed(:rivals, code, _) => [
+      "The rivals have cracked your code:  {notebook.show_code(code)}  They gain {guess_prize} points.",
+    ]
+  }
+}
+
+fn tell_own_race(race: Race) -> List<Text> {
+  comet = race.reading.comet.title
+  [
+    "Your sun flickers   {show(race.signal)}",
+    "Your partner reads  {notebook.show_reading(race.signal, race.reading)}  and sets off for {comet}.",
+    match race.winner {
+      :player => "The rivals dash to {race.chased.title} and find only dust. You gain {race.worth}."
+      :rivals => "The rivals are at {comet} already! They gain {race.worth}."
+    },
+  ]
+}
+
+// This mustn't show where the wink was, which only the rivals know.
+fn tell_rival_race(race: Race) -> Text {
+  comet = race.reading.comet.title
+  match race.winner {
+    :player => "They fly to {comet}, and you're there first! You gain {race.worth}."
+    :rivals => "You wait at {race.chased.title}, but they claim {comet}. They gain {race.worth}."
+  }
+}
+
+pub table refusal(reason: Refusal) -> Str {
+  :out_of_turn       => "It isn't the time for that."
+  :no_wink           => "None of your winks is in that signal, so it wasn't sent."
+  :signal_on_its_way => "Your partner is still reading your last signal."
+  :match_is_over     => "There are no more signals to send, so your code stays."
+  :already_guessed   => "You've guessed this code already."
+}

@@ -1,0 +1,46 @@
+import ./codes { Reading }
+import ./samples { code_of, signal_of }
+
+fn new_match() -> Match {
+  Match(7, 12, code_of("**.*", "*..*", ".*.*"), code_of("****", "*.*.", "...."))
+}
+
+test "the player's turn shows the code, the worths and the price of a change" {
+  expect prompt(new_match()) == [
+    "=== Round 1 of 12 ===  You 0, Rivals 0",
+    "  Amber  **.*  worth 4",
+    "  Beryl  *..*  worth 2",
+    "  Coral  .*.*  worth 1",
+    "Your code is fresh. A change costs 5 points.",
+    "Your signal? (a comet, or ten flickers)",
+  ]
+}
+
+test "the rivals' code is only shown once it's guessed" {
+  var board = new_match()
+  board.signal(:player, signal_of("..**.*...."))
+  _ = board.chase(:rivals, :amber)
+  board.signal(:rivals, signal_of("*....*****"))
+  expect prompt(board)[0] == "Their sun flickers  *....*****"
+  expect board.guess(:player, board.code(:rivals))
+  expect prompt(board)[0] == "You know their code (Amber, Beryl, Coral):  ****  *.*.  ...."
+}
+
+test "a race shows where the player's wink was, but not the rivals'" {
+  reading = Reading { comet: :amber, place: 2 }
+  race = Race {
+    signal: signal_of("..**.*...."),
+    reading,
+    chased: :coral,
+    worth: 3,
+    winner: :player,
+  }
+
+  expect tell(:raced(:player, race)) == [
+    "Your sun flickers   ..**.*....",
+    "Your partner reads  ..[**.*]....  and sets off for Amber.",
+    "The rivals dash to Coral and find only dust. You gain 3.",
+  ]
+  expect tell(:raced(:rivals, Race { ..race, winner: :rivals }))
+    == ["You wait at Coral, but they claim Amber. They gain 3."]
+}
