@@ -109,6 +109,11 @@ pub fn Match.is_guessed(self, side: Side) -> Bool { @team(side).era.guessed is n
 // What a team has shown in public since it took up its code.
 pub fn Match.sightings(self, side: Side) -> [Sighting] { @team(side).era.sightings }
 
+// The team's signal, if it has one on its way.
+pub fn Match.signal_from(self, side: Side) -> Signal? {
+  if @phase is :chasing(sender, signal) and sender == side { signal } else { none }
+}
+
 // What each comet is worth in this round, if this team signals it.
 pub fn Match.worths(self, side: Side) -> [Worth; 3] { sky.worths(@seed, @round)[Int(side)] }
 

@@ -1,0 +1,112 @@
+// The whole conversation: a line from the player goes in, and lines for the player come out.
+import ./codes { Ambiguous, Code }
+import ./commands { CodeChoice, Command, Typo }
+import ./flickers { Signal }
+import ./game { Event, Game, NoRoomForDecoys, Settings }
+import ./notebook
+import ./referee { Match, Refusal, Side }
+import ./report
+import ./screen
+
+// There's no game until the player has agreed a code.
+pub type Session { settings: Settings, game: Game? = none, pub readonly is_over: Bool = false }
+
+pub fn Session.new(settings: Settings) -> Session { Session { settings } }
+
+pub fn Session.opening(self) -> List<Text> { [screen.welcome, ""] + @prompt() }
+
+pub fn Session.respond(edit self, line: Str) -> List<Text> {
+  @obey(commands.parse(line)) catch e {
+    match e {
+      Typo(typo) => [typo.advice]
+      Ambiguous(clash) => [
+        "That code is ambiguous: {clash.first.title} and {clash.second.title} have the same wink.",
+      ]
+      NoRoomForDecoys(_) => ["Those decoys don't fit in a signal that means that comet."]
+      Refusal(reason) => [screen.refusal(reason)]
+    }
+  }
+}
+
+// Ends the match where it stands, and reveals everything.
+pub fn Session.close(edit self) -> List<Text> {
+  @is_over = true
+  game = @game else return ["The comets pass unclaimed."]
+  Settings { seed, rounds, level } = @settings
+  report.closing(game.board)
+    + ["", "The same sky again: --seed {seed} --rounds {rounds} --rivals {level.name}"]
+}
+
+fn Session.prompt(self) -> List<Text> {
+  if @game is some(game) { screen.prompt(game.board) } else { [screen.code_request] }
+}
+
+fn Session.obey(edit self, command: Command) -> List<Text> {
+  match command {
+    :help => return [screen.help]
+    :look => return @prompt()
+    :quit => return @close()
+    else => {}
+  }
+
+  edit game = @game else return @start(command)
+  if consult(game.board, command) is some(answer) { return answer }
+
+  var lines = List<Text>()
+  for event in play(edit game, command) { lines += screen.tell(event) }
+
+  has_nothing_left = game.board.phase is :finished and game.board.is_guessed(:rivals)
+  lines + [""] + if has_nothing_left { @close() } else { @prompt() }
+}
+
+fn Session.start(edit self, command: Command) -> List<Text> {
+  :agree(choice) = command else return @prompt()
+  @game = Game(@settings, code_for(choice))
+  [""] + @prompt()
+}
+
+fn code_for(choice: CodeChoice) -> Code? {
+  match choice {
+    :random => none
+    :typed(winks) => Code(winks)
+  }
+}
+
+// Answers a command that makes no move.
+fn consult(board: Match, command: Command) -> List<Text>? {
+  match command {
+    :study(side) => study(board, side)
+    :try_out(winks) =>
+      notebook.trial(Code(winks), board.sightings(:rivals), board.signal_from(:rivals))
+    :agree(_) => ["Put guess, try or change in front of a code."]
+    else => none
+  }
+}
+
+fn study(board: Match, side: Side) -> List<Text> {
+  sightings = board.sightings(side)
+  heading = if side == :player {
+    "Your signals, as the rivals see them:"
+  } else {
+    "The rivals' past signals:"
+  }
+
+  var lines = [heading] + notebook.signals(sightings) + notebook.suspects(sightings)
+  if board.signal_from(side) is some(signal) {
+    lines.push("Their sun flickers  {flickers.show(signal)}")
+  }
+
+  lines
+}
+
+fn play(edit game: Game, command: Command) -> List<Event> {
+  match command {
+    :pick(comet) if game.board.phase is :signaling(_) => game.send_comet(comet, [])
+    :pick(comet) | :chase(comet) => [game.chase(comet)]
+    :bury(comet, decoys) => game.send_comet(comet, decoys)
+    :send(signal) => game.send(signal)
+    :change(choice) => [game.change_code(code_for(choice))]
+    :guess(winks) => [game.guess(Code(winks))]
+    :agree(_) | :try_out(_) | :study(_) | :look | :help | :quit => panic("that isn't a move")
+  }
+}

@@ -1,0 +1,61 @@
+import ./rivals { Level }
+
+fn new_session(seed: Int, rounds: Int, level: Level = :keen) -> Session {
+  Session(Settings { seed, rounds, level })
+}
+
+fn Session.say(edit self, line: Str) -> Text { @respond(line).join("\n") }
+
+fn Session.board(self) -> Match { (@game else panic("no code is agreed")).board }
+
+test "an ambiguous code is refused, at the start and as a change, and costs nothing" {
+  var talk = new_session(7, 12)
+  expect talk.say("**.* *..* **.*") == "That code is ambiguous: Amber and Coral have the same wink."
+  expect talk.say("amber") == screen.code_request
+  expect talk.say("**.* *..* .*.*").contains("Round 1 of 12")
+
+  before = talk.board()
+  expect talk.say("change .... **** ****")
+    == "That code is ambiguous: Beryl and Coral have the same wink."
+  expect talk.board() == before
+}
+
+test "a change costs what the prompt announced" {
+  var talk = new_session(7, 12)
+  expect talk.say("random").contains("A change costs 5 points.")
+  changed = talk.say("change .... **** *...")
+  expect changed.starts_with("You pay 5 points") and changed.contains("You -5, Rivals 0")
+  expect talk.say("*.........").contains("[*...]......  and sets off for Coral.")
+}
+
+test "refused moves and free advice leave the match as it was" {
+  var talk = new_session(7, 12)
+  _ = talk.say("**.* *..* .*.*")
+  before = talk.board()
+  (line, reply) = each(
+    ("..........", "None of your winks"),
+    ("amber .......", "Those decoys don't fit"),
+    ("chase amber", "It isn't the time"),
+    ("guess .... .... ****", "That code is ambiguous"),
+    (".... **** *...", "Put guess, try or change"),
+    ("try .... **** *...", "That code fits"),
+    ("study", "The rivals' past signals"),
+    ("study mine", "Your signals"),
+    ("help", "On your turn"),
+  )
+  expect talk.say(line).starts_with(reply)
+  expect talk.board() == before
+}
+
+test "after the last comet, the player may still guess" {
+  var talk = new_session(7, 1)
+  for line in ["random", "a"] { _ = talk.say(line) }
+
+  expect talk.say("b").contains("That was the last comet.")
+  expect talk.say("a") == "It isn't the time for that."
+  expect talk.say("change random").starts_with("There are no more signals")
+  expect not talk.is_over
+
+  ending = talk.say("guess {notebook.show_code(talk.board().code(:rivals))}")
+  expect ending.contains("guessed in round 1, after 1 signal") and talk.is_over
+}
