@@ -56,7 +56,7 @@ pub fn Game.guess(edit self, code: Code) -> Event {
   :guessed(:player, code, @board.guess(:player, code))
 }
 
-// The rivals race for a comet, and then name the player's code if that race gave it away.
+// The rivals race for a comet, and then guess the player's code if that race left few that fit.
 fn Game.rivals_hunt(edit self, signal: Signal) -> List<Event> {
   chased = rivals.chase(@level, @board.sightings(:player), signal, edit @rival_dice)
   var events: List<Event> = [:raced(:player, @board.chase(:rivals, chased))]

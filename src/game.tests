@@ -15,6 +15,10 @@ fn rivals_chased(events: [Event]) -> Comet {
   race.chased
 }
 
+fn rivals_named(events: [Event]) -> List<Code> {
+  events.filter_map(event => if event is :guessed(:rivals, code, _) { some(code) } else { none })
+}
+
 // Two players have different codes, and send only signals that mean the same in both.
 test "the rivals can't tell two codes apart while the signals and claims are the same" (seed: Int) {
   level = each(Level.all)
@@ -26,12 +30,18 @@ test "the rivals can't tell two codes apart while the signals and claims are the
 
   var first = new_game(seed, level, one), second = new_game(seed, level, other)
   var dice = random.new(seed)
-  for _ in 0..4 {
+  for _ in 0..8 {
     signal = shared_signals[dice.below(shared_signals.size)]
-    expect rivals_chased(first.send(signal)) == rivals_chased(second.send(signal))
+    can_guess = not first.board.is_guessed(:player) and not second.board.is_guessed(:player)
+    first_events = first.send(signal)
+    second_events = second.send(signal)
+    expect rivals_chased(first_events) == rivals_chased(second_events)
+    if can_guess {
+      expect rivals_named(first_events) == rivals_named(second_events)
+    }
+
     expect first.rival_signal() == second.rival_signal()
     expect first.chase(:amber) == second.chase(:amber)
-    expect not first.board.is_guessed(:player) and not second.board.is_guessed(:player)
   }
 }
 

@@ -7,7 +7,7 @@ import ./flickers { Signal }
 import ./sky { Worth }
 import ./sleuth { Sighting, Suspects }
 
-// whims: the percentage of chases that ignore the evidence.
+// whims: the percentage of chases that ignore the evidence, until it's overwhelming.
 // focus: how strongly the other chases favor the likeliest comet.
 // drafts: how many signals are tried for each comet, in search of a misleading one.
 // caution: how many times a comet's worth they feel its loss. It's really 2, as the player gains
@@ -23,20 +23,26 @@ const signals_to_repay_change = 3
 
 // Picks the comet to race for. There's some chance in it, so that the player can't steer them.
 pub fn chase(level: Level, sightings: [Sighting], signal: Signal, edit dice: Rng) -> Comet {
-  if dice.below(100) < level.whims { return Comet.all[dice.below(Comet.all.size)] }
+  suspects = Suspects(sightings)
+  is_nearly_sure = suspects.codes.size <= 2
+  if not is_nearly_sure and dice.below(100) < level.whims {
+    return Comet.all[dice.below(Comet.all.size)]
+  }
 
-  weights = Suspects(sightings).votes(signal).map(votes => F64(votes.pow(level.focus)))
+  weights = suspects.votes(signal).map(votes => F64(votes.pow(level.focus)))
   Comet.all[dice.weighted(weights) else panic("the real code reads the signal")]
 }
 
-// They only name a code when no other fits, so they never learn anything from a verdict.
+// Some codes have a near twin, so waiting until only one fits could take all match. They name the
+// last two on alternate turns, which needs no memory of a verdict and never repeats a wrong guess.
 pub fn guess(sightings: [Sighting]) -> Code? {
-  claim if result is some(named) {
-    every code: Code { sleuth.explains(code, sightings) == (code == named) }
-  }
+  claim if result is some(named) { sleuth.explains(named, sightings) }
 
-  [only] = Suspects(sightings).codes else return none
-  only
+  match Suspects(sightings).codes {
+    [only] => only
+    [one, other] => if sightings.size % 2 == 0 { one } else { other }
+    else => none
+  }
 }
 
 // Picks a comet and its signal, by weighing the comet's worth against what the player could know.

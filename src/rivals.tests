@@ -14,9 +14,16 @@ test "they name a code as soon as it's the only one that fits" {
   expect guess(giveaways()) == code_of("....", "****", "*...")
 }
 
-test "ruthless rivals never miss once they know the code" (seed: Int) {
+test "with two codes left, they name one and then the other" {
+  twins = giveaways()[..2] + [Sighting { signal: signal_of("*.*.*.*.*."), claimed: :coral }]
+  first = guess(twins) else panic("two codes fit")
+  second = guess(twins + [twins[0]]) else panic("two codes fit")
+  expect first != second
+}
+
+test "no rivals miss once they know the code" (seed: Int, level: Level) {
   var dice = random.new(seed)
-  expect chase(:ruthless, giveaways(), signal_of(".*.****..."), edit dice) == :beryl
+  expect chase(level, giveaways(), signal_of(".*.****..."), edit dice) == :beryl
 }
 
 test "with nothing to go on, they chase every comet" {

@@ -101,7 +101,10 @@ pub fn tell(event: Event) -> List<Text> {
     ]
     :guessed(:player, _, true) => ["That's their code! You gain {guess_prize} points."]
     :guessed(:player, _, false) => ["That isn't their code. You lose {guess_penalty} points."]
-    :guessed(:rivals, code, _) => [
+    :guessed(:rivals, code, false) => [
+      "The rivals guess  {notebook.show_code(code)}  Wrong! They lose {guess_penalty} points.",
+    ]
+    :guessed(:rivals, code, true) => [
       "The rivals have cracked your code:  {notebook.show_code(code)}  They gain {guess_prize} points.",
     ]
   }
