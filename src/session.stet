@@ -9,7 +9,11 @@ import ./report
 import ./screen
 
 // There's no game until the player has agreed a code.
-pub type Session { settings: Settings, game: Game? = none, pub readonly is_over: Bool = false }
+pub type Session {
+  settings: Settings,
+  pub readonly game: Game? = none,
+  pub readonly is_over: Bool = false,
+}
 
 pub fn Session.new(settings: Settings) -> Session { Session { settings } }
 
