@@ -6,6 +6,7 @@ import ./decoys
 import ./flickers { Flicker, Signal }
 import ./referee { Match, Race, Rounds, Side }
 import ./rivals { Level }
+import ./sleuth { Sighting }
 
 pub data Settings { seed: Int, rounds: Rounds, level: Level }
 
@@ -29,6 +30,8 @@ pub fn Game.new(settings: Settings, code: Code?) -> Game {
 }
 
 pub fn Game.send_comet(edit self, comet: Comet, runs: [List<Flicker>]) -> List<Event> {
+  claim before Game.send(_, sent) { (old @board).code(:player).comet_for(sent) == comet }
+
   if @board.phase != :signaling(:player) { fail referee.Refusal.out_of_turn }
 
   signal = decoys.bury_with(@board.code(:player), comet, runs, edit @player_dice)
@@ -37,6 +40,23 @@ pub fn Game.send_comet(edit self, comet: Comet, runs: [List<Flicker>]) -> List<E
 }
 
 pub fn Game.send(edit self, signal: Signal) -> List<Event> {
+  // The rivals decide from this signal, the earlier ones with their claims, and their own dice.
+  claim before rivals.chase(level, sightings, seen, dice) {
+    level == old @level
+      and sightings == (old @board).sightings(:player)
+      and seen == signal
+      and identical(dice, old @rival_dice)
+  }
+
+  claim before Match.chase(_, _, comet) { last rivals.chase returned comet }
+  claim before rivals.guess(sightings) {
+    last Match.chase returned race
+      and sightings
+        == (old @board).sightings(:player) + [Sighting { signal, claimed: race.reading.comet }]
+  }
+
+  claim before Match.guess(_, _, code) { last rivals.guess returned some(code) }
+
   @board.signal(:player, signal)
 
   // Once the player's signal is accepted, the rivals are on turn until they've sent theirs.
