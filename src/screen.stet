@@ -53,7 +53,8 @@ pub fn prompt(board: Match) -> List<Text> {
     :signaling(_) => signal_prompt(board)
     :chasing(_, signal) => chase_prompt(board, signal)
     :finished => [
-      "That was the last comet. You can still study and guess their code. Then type done.",
+      "That was the last comet. You can still study their code, and guess it.",
+      "Type done to see the result.",
     ]
   }
 }
@@ -116,7 +117,7 @@ fn tell_own_race(race: Race) -> List<Text> {
     "Your sun flickers   {show(race.signal)}",
     "Your partner reads  {notebook.show_reading(race.signal, race.reading)}  and sets off for {comet}.",
     match race.winner {
-      :player => "The rivals dash to {race.chased.title} and find only dust. You gain {race.worth}."
+      :player => "The rivals lie in wait at {race.chased.title}, in vain. You gain {race.worth}."
       :rivals => "The rivals are at {comet} already! They gain {race.worth}."
     },
   ]
@@ -132,7 +133,7 @@ fn tell_rival_race(race: Race) -> Text {
 }
 
 pub table refusal(reason: Refusal) -> Str {
-  :out_of_turn       => "It isn't the time for that."
+  :out_of_turn       => "It isn't the time for that. Type look to see what's next."
   :no_wink           => "None of your winks is in that signal, so it wasn't sent."
   :signal_on_its_way => "Your partner is still reading your last signal."
   :match_is_over     => "There are no more signals to send, so your code stays."

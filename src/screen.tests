@@ -39,7 +39,7 @@ test "a race shows where the player's wink was, but not the rivals'" {
   expect tell(:raced(:player, race)) == [
     "Your sun flickers   ..**.*....",
     "Your partner reads  ..[**.*]....  and sets off for Amber.",
-    "The rivals dash to Coral and find only dust. You gain 3.",
+    "The rivals lie in wait at Coral, in vain. You gain 3.",
   ]
   expect tell(:raced(:rivals, Race { ..race, winner: :rivals }))
     == ["You wait at Coral, but they claim Amber. They gain 3."]

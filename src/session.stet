@@ -1,7 +1,7 @@
 // The whole conversation: a line from the player goes in, and lines for the player come out.
 import ./codes { Ambiguous, Code }
 import ./commands { CodeChoice, Command, Typo }
-import ./flickers { Signal }
+import ./flickers
 import ./game { Event, Game, NoRoomForDecoys, Settings }
 import ./notebook
 import ./referee { Match, Refusal, Side }

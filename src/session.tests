@@ -52,7 +52,7 @@ test "after the last comet, the player may still guess" {
   for line in ["random", "a"] { _ = talk.say(line) }
 
   expect talk.say("b").contains("That was the last comet.")
-  expect talk.say("a") == "It isn't the time for that."
+  expect talk.say("a") == "It isn't the time for that. Type look to see what's next."
   expect talk.say("change random").starts_with("There are no more signals")
   expect not talk.is_over
 

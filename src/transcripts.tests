@@ -109,6 +109,8 @@ fn audit_match(seed: Int, level: Level, rounds: Int, turns: [Turn]) -> Text {
 
   text = printed.join("\n")
   lines = text.lines()
+  expect lines.all(line => line.size <= 80)
+
   (ours, theirs) = follow(lines)
   ending = lines.find_last_where(line => line.starts_with("===")) else panic("there's no report")
   expect lines[ending + 1].starts_with("You {ours.score}, Rivals {theirs.score}.")
