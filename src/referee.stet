@@ -147,13 +147,17 @@ pub fn Match.chase(edit self, chaser: Side, chased: Comet) -> Race {
   // One team gets the comet's worth, and the same signal can't be raced for again.
   claim if succeeds {
     result.worth == before.worths(sender_side)[Int(result.reading.comet)]
+      and result.chased == chased
       and (result.winner == chaser) == (chased == result.reading.comet)
       and @score(result.winner) == before.score(result.winner) + result.worth
       and @score(result.winner.other()) == before.score(result.winner.other())
       and @phase is not :chasing(_, _)
   }
 
-  claim every side: Side { @team(side).era.guessed == before.team(side).era.guessed }
+  // Neither code, nor what's known of the chaser's, is touched.
+  claim @team(chaser).era == before.team(chaser).era
+  claim @code(sender_side) == before.code(sender_side)
+  claim @team(sender_side).era.guessed == before.team(sender_side).era.guessed
 
   :chasing(sender, signal) = @phase else fail Refusal.out_of_turn
   if sender == chaser { fail Refusal.out_of_turn }
