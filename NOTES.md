@@ -17,3 +17,20 @@
 5. A comet's points go to one team, once. A move that's refused costs nothing.
 6. My notebook never rules out the rivals' real code.
 7. The closing report shows the scores, every code, and the true moment that each was guessed.
+
+## Other rules
+- Comets are worth 1 to 6. Both teams get the same three worths in a round, dealt to the comets
+  separately, and only the sending team sees its own.
+- The partner's claim is public even when the other team got there first. Where the wink was isn't.
+- A signal with no wink in it isn't sent, and the player tries again for free.
+- Scores can go below zero, so a change is never cheaper than announced, or refused for its price.
+- Changing to the same winks costs as much as any change, and also clears the record.
+- The player may change the code on either team's turn, but not after the last race.
+- The player may guess at any time and as often as they like, even after the last race. Each code
+  pays its prize once. After the last race, the match ends at once if their code is guessed.
+- A guess or a trial of an ambiguous code is refused for free.
+- The rivals guess once a round, when at most two codes fit, and pay for a wrong guess as the player
+  does. They don't use the verdict, so after a lucky guess they can still chase the wrong comet.
+- The rivals change their code when it's guessed, or after losing 6 (dozy), 4 (keen) or 3
+  (ruthless) comets in a row, if they have at least three signals left.
+- The end of the input acts as `quit`. A match that's left early has its report, but no winner.
