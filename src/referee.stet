@@ -15,6 +15,8 @@ pub table Side.other(self) -> Side {
   :rivals => :player
 }
 
+claim every side: Side { side.other() != side }
+
 pub type Rounds = Int where it >= 1, "must be at least 1"
 
 // A round is the player's signal and the rivals' chase, and then the other way around.
@@ -54,6 +56,28 @@ pub type Match {
 }
   claim 1 <= @round <= @rounds
 
+  // No match is cut short.
+  claim if @phase is :finished { @round == @rounds }
+
+  // The rounds are counted by the races: each team has had one signal claimed in every round that's
+  // over, and the player in this one too, once the turn has passed.
+  claim signals_claimed(@teams[Int(Side.player)])
+    == if @phase is :signaling(:player) | :chasing(:player, _) { @round - 1 } else { @round }
+  claim signals_claimed(@teams[Int(Side.rivals)])
+    == if @phase is :finished { @round } else { @round - 1 }
+
+  // No code is guessed before it's taken up, in a round that hasn't come, or from signals that
+  // were never sent.
+  claim every team in @teams {
+    has_possible_dates(team.era, @round)
+      and every era in team.past_eras { has_possible_dates(era, team.era.first_round) }
+  }
+
+  // A match keeps its sky and its length, and never goes back or skips a round.
+  claim every method {
+    @seed == old @seed and @rounds == old @rounds and old @round <= @round <= old @round + 1
+  }
+
   // A signal that's on its way can be read.
   claim if @phase is :chasing(sender, signal) {
     @teams[Int(sender)].era.code.read(signal) is not none
@@ -74,6 +98,23 @@ pub type Match {
     }
   }
 
+spec fn signals_claimed(team: Team) -> Int {
+  team.past_eras.sum(era => era.sightings.size) + team.era.sightings.size
+}
+
+spec fn has_possible_dates(era: Era, last_round: Int) -> Bool {
+  1 <= era.first_round <= last_round
+    and if era.guessed is some(guessed) {
+      era.first_round <= guessed.round <= last_round
+        and 0 <= guessed.signals_seen <= era.sightings.size
+    }
+}
+
+// The round, whose turn it is, and any signal that's on its way are as they were.
+pub spec fn is_same_moment(before: Match, after: Match) -> Bool {
+  after.round == before.round and after.phase == before.phase
+}
+
 spec fn keeps_guess(was: Era, now: Era) -> Bool {
   was.guessed is none or now.guessed == was.guessed
 }
@@ -93,6 +134,11 @@ spec fn paid_for_change(before: Match, after: Match, side: Side) -> Bool {
 }
 
 pub fn Match.new(seed: Int, rounds: Rounds, player_code: Code, rival_code: Code) -> Match {
+  claim result.seed == seed and result.rounds == rounds
+  claim result.round == 1 and result.phase == :signaling(:player)
+  claim result.team(:player) == Team { score: 0, era: Era { code: player_code, first_round: 1 } }
+  claim result.team(:rivals) == Team { score: 0, era: Era { code: rival_code, first_round: 1 } }
+
   Match { seed, rounds, teams: [new_team(player_code), new_team(rival_code)] }
 }
 
@@ -154,10 +200,23 @@ pub fn Match.chase(edit self, chaser: Side, chased: Comet) -> Race {
       and @phase is not :chasing(_, _)
   }
 
+  // The turn passes, and a round ends with the race for the rivals' signal.
+  claim if succeeds {
+    if sender_side == :player {
+      @round == before.round and @phase == :signaling(:rivals)
+    } else if before.round < before.rounds {
+      @round == before.round + 1 and @phase == :signaling(:player)
+    } else {
+      @round == before.round and @phase == :finished
+    }
+  }
+
   // Neither code, nor what's known of the chaser's, is touched.
   claim @team(chaser).era == before.team(chaser).era
   claim @code(sender_side) == before.code(sender_side)
   claim @team(sender_side).era.guessed == before.team(sender_side).era.guessed
+  claim @team(sender_side).era.first_round == before.team(sender_side).era.first_round
+  claim every side: Side { @team(side).past_eras == before.team(side).past_eras }
 
   :chasing(sender, signal) = @phase else fail Refusal.out_of_turn
   if sender == chaser { fail Refusal.out_of_turn }
@@ -188,6 +247,7 @@ table phase_after(sender: Side, is_last_round: Bool) -> Phase {
 pub fn Match.change_code(edit self, side: Side, code: Code) {
   claim fails == (old @phase is :finished or (old @phase is :chasing(sender, _) and sender == side))
   claim if fails { identical(self, old self) }
+  claim is_same_moment(old self, self)
   claim if succeeds {
     paid_for_change(old self, self, side)
       and @team(side).era == Era { code, first_round: @round }
@@ -209,6 +269,7 @@ pub fn Match.guess(edit self, guesser: Side, code: Code) -> Bool {
   spec target = before.team(guesser.other())
   claim fails == (target.era.guessed is not none)
   claim if fails { identical(self, before) }
+  claim is_same_moment(before, self)
   claim if succeeds {
     result == (code == target.era.code)
       and @score(guesser)
@@ -225,6 +286,10 @@ pub fn Match.guess(edit self, guesser: Side, code: Code) -> Bool {
         none
       }
   }
+
+  // Right or wrong, it leaves the code, its record and all the earlier codes alone.
+  claim Era { ..@team(guesser.other()).era, guessed: none } == Era { ..target.era, guessed: none }
+  claim every side: Side { @team(side).past_eras == before.team(side).past_eras }
 
   edit era = @teams[Int(guesser.other())].era
   if era.guessed is not none { fail Refusal.already_guessed }

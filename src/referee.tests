@@ -93,3 +93,20 @@ test "a new code can be guessed afresh, and the old one keeps its moment" {
   expect game.team(:player).past_eras[0].guessed == Guessed { round: 1, signals_seen: 0 }
   expect game.team(:player).era.guessed == Guessed { round: 2, signals_seen: 1 }
 }
+
+test "a guess or a change leaves the other team's signal on its way, in the same round" {
+  var game = new_match()
+  game.play_round(:amber, :amber)
+  game.signal(:player, signal_of(player_amber))
+  _ = game.chase(:rivals, :amber)
+  game.signal(:rivals, signal_of(rival_coral))
+
+  expect not game.guess(:player, game.code(:player))
+  game.change_code(:player, code_of("*...", ".*..", "..*."))
+  expect game.guess(:player, game.code(:rivals))
+
+  expect game.round == 2 and game.signal_from(:rivals) == signal_of(rival_coral)
+  expect game.signal_from(:player) is none
+  expect game.team(:rivals).era.guessed == Guessed { round: 2, signals_seen: 1 }
+  expect game.chase(:player, :coral).winner == :player
+}
