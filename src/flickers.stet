@@ -68,3 +68,5 @@ pub fn parse_exactly<size>(word: Str) -> [Flicker; size]? {
 pub proof fn no_wink_is_left_out() {
   claim every wink: Wink { all_winks.has(wink) }
 }
+
+pub proof fn no_wink_is_listed_twice() { claim all_winks.all_distinct(wink => wink) }

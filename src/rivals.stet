@@ -37,6 +37,7 @@ pub fn chase(level: Level, sightings: [Sighting], signal: Signal, edit dice: Rng
 // last two on alternate turns, which needs no memory of a verdict and never repeats a wrong guess.
 pub fn guess(sightings: [Sighting]) -> Code? {
   claim if result is some(named) { sleuth.explains(named, sightings) }
+  claim (result is not none) == (1 <= Suspects(sightings).codes.size <= 2)
 
   match Suspects(sightings).codes {
     [only] => only

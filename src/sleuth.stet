@@ -1,17 +1,27 @@
 // Works out a code from the outside. The rivals and the player's notebook both use this, so neither
 // team knows more than the other could.
 import ./codes { Code, Comet }
-import ./flickers { Signal, Wink, all_winks }
+import ./flickers { Place, Signal, Wink, all_winks }
 
 // What anyone could see of one turn: the flickers, and the comet that the partner then claimed.
 pub data Sighting { signal: Signal, claimed: Comet }
 
 pub fn explains(code: Code, sightings: [Sighting]) -> Bool {
+  claim result == every sighting in sightings {
+    any place: Place {
+      codes.shows_first(code, sighting.signal, sighting.claimed, place)
+    }
+  }
+
   sightings.all(sighting => code.comet_for(sighting.signal) == sighting.claimed)
 }
 
 // The codes that could have led to some sightings.
 pub type Suspects { pub readonly codes: List<Code> }
+  // No code is listed twice, so counting the list counts the codes.
+  claim has_no_repeats(@codes)
+
+pub spec fn has_no_repeats(list: [Code]) -> Bool { list.all_distinct(code => code) }
 
 pub fn Suspects.new(sightings: [Sighting]) -> Suspects {
   claim every code: Code { result.codes.has(code) == explains(code, sightings) }
@@ -21,33 +31,42 @@ pub fn Suspects.new(sightings: [Sighting]) -> Suspects {
 
 fn all_codes() -> List<Code> {
   claim every code: Code { result.has(code) }
+  claim has_no_repeats(result)
 
   proof flickers.no_wink_is_left_out()
+  proof flickers.no_wink_is_listed_twice()
   var found = List<Code>()
   for at, amber in all_winks {
-    invariant every code: Code {
-      if all_winks[..at].has(code.winks[0]) { found.has(code) }
-    }
+    invariant every code: Code { found.has(code) == all_winks[..at].has(code.winks[0]) }
+    invariant has_no_repeats(found)
 
-    found.append(codes_with_amber(amber))
+    more = codes_with_amber(amber)
+    prove not all_winks[..at].has(amber)
+    proof joining_adds_no_repeats(found, more)
+    found.append(more)
   }
 
   found
 }
 
 fn codes_with_amber(amber: Wink) -> List<Code> {
-  claim every code: Code {
-    if code.winks[0] == amber { result.has(code) }
-  }
+  claim every code: Code { result.has(code) == (code.winks[0] == amber) }
+  claim has_no_repeats(result)
 
   proof flickers.no_wink_is_left_out()
+  proof flickers.no_wink_is_listed_twice()
   var found = List<Code>()
   for at, beryl in all_winks {
     invariant every code: Code {
-      if code.winks[0] == amber and all_winks[..at].has(code.winks[1]) { found.has(code) }
+      found.has(code) == (code.winks[0] == amber and all_winks[..at].has(code.winks[1]))
     }
 
-    found.append(codes_with_both(amber, beryl))
+    invariant has_no_repeats(found)
+
+    more = codes_with_both(amber, beryl)
+    prove not all_winks[..at].has(beryl)
+    proof joining_adds_no_repeats(found, more)
+    found.append(more)
   }
 
   found
@@ -55,16 +74,43 @@ fn codes_with_amber(amber: Wink) -> List<Code> {
 
 fn codes_with_both(amber: Wink, beryl: Wink) -> List<Code> {
   claim every code: Code {
-    if code.winks[0] == amber and code.winks[1] == beryl { result.has(code) }
+    result.has(code) == (code.winks[0] == amber and code.winks[1] == beryl)
   }
 
+  claim has_no_repeats(result)
+
   proof flickers.no_wink_is_left_out()
-  all_winks.filter_map(coral => Code([amber, beryl, coral]) catch codes.Ambiguous(_) { none })
+  proof flickers.no_wink_is_listed_twice()
+  var found = List<Code>()
+  for at, coral in all_winks {
+    invariant every code: Code {
+      found.has(code)
+        == (code.winks[0] == amber
+          and code.winks[1] == beryl
+          and all_winks[..at].has(code.winks[2]))
+    }
+
+    invariant has_no_repeats(found)
+
+    found.push(Code([amber, beryl, coral]) catch codes.Ambiguous(_) { continue })
+  }
+
+  found
+}
+
+proof fn joining_adds_no_repeats(first: [Code], second: [Code]) {
+  require has_no_repeats(first), has_no_repeats(second)
+  require every code in second { not first.has(code) }
+
+  claim has_no_repeats(first + second)
 }
 
 // The winks that might still stand for a comet, the likeliest first.
 pub fn Suspects.winks_for(self, comet: Comet) -> List<Wink> {
   claim every code in @codes { result.has(code.wink(comet)) }
+  claim every wink in result {
+    any code in @codes { code.wink(comet) == wink }
+  }
 
   all_winks
     .filter(wink => @codes.any(code => code.wink(comet) == wink))
@@ -73,6 +119,10 @@ pub fn Suspects.winks_for(self, comet: Comet) -> List<Wink> {
 
 // How many of the codes read this signal as each comet, in the comets' order.
 pub fn Suspects.votes(self, signal: Signal) -> [Int; 3] {
+  claim every comet: Comet {
+    result[Int(comet)] == @codes.count(code => code.comet_for(signal) == comet)
+  }
+
   var votes = [0; 3]
   for code in @codes {
     if code.comet_for(signal) is some(comet) { votes[Int(comet)] += 1 }
