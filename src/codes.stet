@@ -19,9 +19,12 @@ pub data Ambiguous { first: Comet, second: Comet }
 // Where a signal's first wink is, and the comet that it stands for.
 pub data Reading { comet: Comet, place: Place }
 
+pub spec fn is_ambiguous(winks: [Wink; 3]) -> Bool {
+  any one: Comet, other: Comet { one != other and winks[Int(one)] == winks[Int(other)] }
+}
+
 pub fn Code.new(winks: [Wink; 3]) -> Code {
-  claim fails
-    == any one: Comet, other: Comet { one != other and winks[Int(one)] == winks[Int(other)] }
+  claim fails == is_ambiguous(winks)
   claim if succeeds { result.winks == winks }
 
   [amber, beryl, coral] = winks

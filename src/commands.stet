@@ -30,7 +30,26 @@ pub table Typo | advice: Str {
 
 pub fn parse(line: Str) -> Command {
   lowered = line.lower_ascii().replace(",", " ")
-  words = lowered.words().list()
+  parse_words(lowered.words().list())
+}
+
+// The words are these winks, in the comets' order.
+spec fn spell_code(words: [Str], winks: [Wink; 3]) -> Bool {
+  words.size == 3 and every at in 0..3 { flickers.spells(words[at], winks[at]) }
+}
+
+fn parse_words(words: [Str]) -> Command {
+  claim if succeeds {
+    match result {
+      :agree(:typed(winks)) => spell_code(words, winks)
+      :change(:typed(winks)) => words[0] == "change" and spell_code(words[1..], winks)
+      :change(:random) => words == ["change", "random"]
+      :guess(winks) => words[0] == "guess" and spell_code(words[1..], winks)
+      :try_out(winks) => words[0] == "try" and spell_code(words[1..], winks)
+      else => true
+    }
+  }
+
   match words {
     [] | ["look"] => :look
     ["help" | "?" | "rules"] => :help

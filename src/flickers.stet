@@ -40,10 +40,25 @@ pub fn wink_at(signal: Signal, place: Place) -> Wink {
 
 pub fn show(flickers: [Flicker]) -> Text { flickers.map(flicker => flicker.mark).join("") }
 
+// The word has one mark for each of these flickers, in order.
+pub spec fn spells(word: Str, flickers: [Flicker]) -> Bool {
+  word.size == flickers.size and every at, flicker in flickers { is_mark_for(word[at], flicker) }
+}
+
+spec fn is_mark_for(mark: u8, flicker: Flicker) -> Bool {
+  if flicker == :bright { mark is '*' | '1' } else { mark is '.' | '0' }
+}
+
 // Also accepts 1 and 0, which some people find easier to type.
 pub fn parse(word: Str) -> List<Flicker>? {
+  claim if result is some(flickers) { spells(word, flickers) }
+  claim (result is not none) == every mark in word.bytes { mark is '*' | '1' | '.' | '0' }
+
   var flickers = List<Flicker>()
-  for mark in word.bytes {
+  for at, mark in word.bytes {
+    invariant flickers.size == at
+      and every done, flicker in flickers { is_mark_for(word[done], flicker) }
+
     match mark {
       '*' | '1' => flickers.push(:bright)
       '.' | '0' => flickers.push(:dark)
@@ -56,6 +71,8 @@ pub fn parse(word: Str) -> List<Flicker>? {
 
 // Returns none unless the word has exactly `size` flickers.
 pub fn parse_exactly<size>(word: Str) -> [Flicker; size]? {
+  claim if result is some(flickers) { spells(word, flickers) }
+
   parsed = try parse(word)
   if parsed.size != size { return none }
 

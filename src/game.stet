@@ -20,8 +20,18 @@ pub type NoRoomForDecoys {}
 // The teams have separate dice, or the rivals' luck would depend on the player's code.
 pub type Game { level: Level, pub readonly board: Match, player_dice: Rng, rival_dice: Rng }
 
+// The player has the same code, and hasn't been charged for another.
+pub spec fn keeps_player_code(before: Match, after: Match) -> Bool {
+  referee.is_same_era(before, after, :player)
+}
+
 // The partner makes up a code if the player doesn't give one.
 pub fn Game.new(settings: Settings, code: Code?) -> Game {
+  claim if code is some(given) { result.board.code(:player) == given }
+  claim result.level == settings.level and result.board.rounds == settings.rounds
+  claim result.board.round == 1 and result.board.phase == :signaling(:player)
+  claim every side: Side { result.board.score(side) == 0 }
+
   // The sky has the streams from 1 up.
   var player_dice = random.stream(settings.seed, 0), rival_dice = random.stream(settings.seed, -1)
   player_code = code else Code.random(edit player_dice)
@@ -31,6 +41,11 @@ pub fn Game.new(settings: Settings, code: Code?) -> Game {
 
 pub fn Game.send_comet(edit self, comet: Comet, runs: [List<Flicker>]) -> List<Event> {
   claim before Game.send(_, sent) { (old @board).code(:player).comet_for(sent) == comet }
+  claim if fails { identical(@board, old @board) }
+  claim keeps_player_code(old @board, @board)
+  claim if succeeds {
+    result[0] is :raced(:player, race) and race.reading.comet == comet
+  }
 
   if @board.phase != :signaling(:player) { fail referee.Refusal.out_of_turn }
 
@@ -40,6 +55,25 @@ pub fn Game.send_comet(edit self, comet: Comet, runs: [List<Flicker>]) -> List<E
 }
 
 pub fn Game.send(edit self, signal: Signal) -> List<Event> {
+  claim fails
+    == ((old @board).phase != :signaling(:player)
+      or (old @board).code(:player).read(signal) is none)
+  claim if fails { identical(self, old self) }
+  claim keeps_player_code(old @board, @board)
+
+  // The news is of this signal, as the player's code reads it.
+  claim if succeeds {
+    result[0] is :raced(:player, race)
+      and race.signal == signal
+      and (old @board).code(:player).read(signal) == race.reading
+      and @board.sightings(:player)
+        == (old @board).sightings(:player) + [Sighting { signal, claimed: race.reading.comet }]
+  }
+
+  claim if succeeds {
+    @board.round == (old @board).round and @board.phase is :chasing(:rivals, _)
+  }
+
   // The rivals decide from this signal, the earlier ones with their claims, and their own dice.
   claim before rivals.chase(level, sightings, seen, dice) {
     level == old @level
@@ -64,15 +98,33 @@ pub fn Game.send(edit self, signal: Signal) -> List<Event> {
 }
 
 pub fn Game.chase(edit self, comet: Comet) -> Event {
+  claim if fails { identical(self, old self) }
+  claim keeps_player_code(old @board, @board)
+  claim if succeeds { result is :raced(:rivals, race) and race.chased == comet }
+
   :raced(:rivals, @board.chase(:player, comet))
 }
 
 pub fn Game.change_code(edit self, code: Code?) -> Event {
+  claim fails == ((old @board).phase is :finished | :chasing(:player, _))
+  claim if fails { identical(@board, old @board) }
+  claim if succeeds {
+    result == :changed(:player) and referee.paid_for_change(old @board, @board, :player)
+  }
+
+  claim if succeeds and code is some(given) { @board.code(:player) == given }
+
   @board.change_code(:player, code else Code.random(edit @player_dice))
   :changed(:player)
 }
 
 pub fn Game.guess(edit self, code: Code) -> Event {
+  claim if fails { identical(self, old self) }
+  claim keeps_player_code(old @board, @board)
+  claim if succeeds {
+    result == :guessed(:player, code, code == (old @board).code(:rivals))
+  }
+
   :guessed(:player, code, @board.guess(:player, code))
 }
 

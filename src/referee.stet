@@ -119,7 +119,7 @@ spec fn keeps_guess(was: Era, now: Era) -> Bool {
   was.guessed is none or now.guessed == was.guessed
 }
 
-spec fn is_same_era(before: Match, after: Match, side: Side) -> Bool {
+pub spec fn is_same_era(before: Match, after: Match, side: Side) -> Bool {
   was = before.teams[Int(side)]
   now = after.teams[Int(side)]
   now.era.code == was.era.code
@@ -127,7 +127,7 @@ spec fn is_same_era(before: Match, after: Match, side: Side) -> Bool {
     and now.era.sightings.size >= was.era.sightings.size
 }
 
-spec fn paid_for_change(before: Match, after: Match, side: Side) -> Bool {
+pub spec fn paid_for_change(before: Match, after: Match, side: Side) -> Bool {
   was = before.teams[Int(side)]
   now = after.teams[Int(side)]
   now.score == was.score - change_cost and now.past_eras == was.past_eras + [was.era]

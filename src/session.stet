@@ -1,12 +1,13 @@
 // The whole conversation: a line from the player goes in, and lines for the player come out.
 import ./codes { Ambiguous, Code }
 import ./commands { CodeChoice, Command, Typo }
-import ./flickers
+import ./flickers { Wink }
 import ./game { Event, Game, NoRoomForDecoys, Settings }
 import ./notebook
 import ./referee { Match, Refusal, Side }
 import ./report
 import ./screen
+import ./sleuth
 
 // There's no game until the player has agreed a code.
 pub type Session {
@@ -14,12 +15,57 @@ pub type Session {
   pub readonly game: Game? = none,
   pub readonly is_over: Bool = false,
 }
+  // Between lines, the rivals have nothing left to do.
+  claim if @game is some(current) {
+    current.board.phase is :signaling(:player) | :chasing(:rivals, _) | :finished
+  }
 
-pub fn Session.new(settings: Settings) -> Session { Session { settings } }
+pub fn Session.new(settings: Settings) -> Session {
+  claim result.game is none and not result.is_over
+
+  Session { settings }
+}
+
+// The winks by which the partner reads, once there are any.
+spec fn agreed_winks(talk: Session) -> [Wink; 3]? { (try talk.game).board.code(:player).winks }
+
+// A change is only refused after the last race, or for an ambiguous code.
+spec fn is_fair_change(board: Match, command: Command) -> Bool {
+  command is :change(choice)
+    and board.phase is not :finished
+    and if choice is :typed(winks) { not codes.is_ambiguous(winks) }
+}
 
 pub fn Session.opening(self) -> List<Text> { [screen.welcome, ""] + @prompt() }
 
 pub fn Session.respond(edit self, line: Str) -> List<Text> {
+  // The first code that's typed is agreed, unless it's ambiguous.
+  claim if old @game is none and commands.parse(line) returns :agree(:typed(winks)) {
+    agreed_winks(self) == if codes.is_ambiguous(winks) { none } else { some(winks) }
+  }
+
+  // After that, a change takes the winks that were typed and is paid for. No other line changes the
+  // code.
+  claim if old @game is some(was) {
+    @game is some(now)
+      and if commands.parse(line) returns command and is_fair_change(was.board, command) {
+        referee.paid_for_change(was.board, now.board, :player)
+          and if command is :change(:typed(winks)) { agreed_winks(self) == winks }
+      } else {
+        game.keeps_player_code(was.board, now.board)
+      }
+  }
+
+  // The partner reads a signal that's typed by that same code.
+  claim if old @game is some(was)
+      and was.board.phase == :signaling(:player)
+      and commands.parse(line) returns :send(signal)
+      and was.board.code(:player).comet_for(signal) is some(claimed) {
+    @game is some(now)
+      and now.board.sightings(:player)
+        == was.board.sightings(:player) + [sleuth.Sighting { signal, claimed }]
+  }
+
   @obey(commands.parse(line)) catch e {
     match e {
       Typo(typo) => [typo.advice]

@@ -8,6 +8,13 @@ fn Session.say(edit self, line: Str) -> Text { @respond(line).join("\n") }
 
 fn Session.board(self) -> Match { (@game else panic("no code is agreed")).board }
 
+// The winks that a prompt lists for the comets.
+fn winks_shown(reply: Str) -> Text {
+  if reply.starts_with("That code is ambiguous") { return "refused" }
+
+  reply.lines().filter(line => line.contains("worth")).map(line => line[9..13]).join(" ")
+}
+
 test "an ambiguous code is refused, at the start and as a change, and costs nothing" {
   var talk = new_session(7, 12)
   expect talk.say("**.* *..* **.*") == "That code is ambiguous: Amber and Coral have the same wink."
@@ -18,6 +25,25 @@ test "an ambiguous code is refused, at the start and as a change, and costs noth
   expect talk.say("change .... **** ****")
     == "That code is ambiguous: Beryl and Coral have the same wink."
   expect talk.board() == before
+}
+
+test "every code that can be typed is agreed as it was typed, unless two winks are the same" {
+  set_time_limit(120s)
+  words = List.filled_by(16, number => number.to_radix(2, 4))
+  amber = each(words)
+  for beryl in words {
+    for coral in words {
+      typed = "{amber} {beryl} {coral}"
+      starred = typed.replace("1", "*").replace("0", ".")
+      expected = if Set.of([amber, beryl, coral]).size == 3 { starred } else { "refused" }
+      for line in [typed, starred] {
+        var talk = new_session(7, 12)
+        expect winks_shown(talk.say(line)) == expected
+        _ = talk.say("random")
+        expect winks_shown(talk.say("change {line}")) == expected
+      }
+    }
+  }
 }
 
 test "a change costs what the prompt announced" {
