@@ -30,6 +30,7 @@ test "decoys that leave no room for the wink are refused" {
   var dice = random.new(1)
   expect bury_with(code, :amber, [run_of(".......")], edit dice) is none
   expect bury_with(code, :amber, [run_of("**.*.......")], edit dice) is none
+  expect bury_with(code, :amber, [run_of("**.*................")], edit dice) is none
   expect bury_with(code, :amber, [run_of("......")], edit dice) is not none
   expect bury_with(code, :amber, [run_of("**.*..*.*.")], edit dice) == signal_of("**.*..*.*.")
 }

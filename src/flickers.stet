@@ -20,8 +20,12 @@ pub type Signal = [Flicker; signal_size]
 // The number of flickers that come before a wink.
 pub type Place = Int where 0 <= it < places
 
+// There are too many signals for a proof to go through, so the build checks this of them.
+pub type Signals = List<Signal>
+  where all_winks.all(wink => it.any(signal => wink_at(signal, 0) == wink))
+
 pub const all_winks: List<Wink> = List.filled_by(1 << wink_size, number => numbered(number))
-pub const all_signals: List<Signal> = List.filled_by(1 << signal_size, number => numbered(number))
+pub const all_signals: Signals = List.filled_by(1 << signal_size, number => numbered(number))
 
 // Spells a number in binary, with a bright flicker for each 1.
 fn numbered<size>(number: Int) -> [Flicker; size] {
@@ -87,3 +91,9 @@ pub proof fn no_wink_is_left_out() {
 }
 
 pub proof fn no_wink_is_listed_twice() { claim all_winks.all_distinct(wink => wink) }
+
+pub proof fn some_signal_begins_with(wink: Wink) {
+  claim any signal in all_signals { wink_at(signal, 0) == wink }
+
+  no_wink_is_left_out()
+}

@@ -42,6 +42,7 @@ pub fn Game.new(settings: Settings, code: Code?) -> Game {
 pub fn Game.send_comet(edit self, comet: Comet, runs: [List<Flicker>]) -> List<Event> {
   claim before Game.send(_, sent) { (old @board).code(:player).comet_for(sent) == comet }
   claim if fails { identical(@board, old @board) }
+  claim if (old @board).phase == :signaling(:player) and runs.is_empty() { succeeds }
   claim keeps_player_code(old @board, @board)
   claim if succeeds {
     result[0] is :raced(:player, race) and race.reading.comet == comet
@@ -73,6 +74,9 @@ pub fn Game.send(edit self, signal: Signal) -> List<Event> {
   claim if succeeds {
     @board.round == (old @board).round and @board.phase is :chasing(:rivals, _)
   }
+
+  // The referee never has to refuse a move of the rivals'.
+  claim Game.rivals_hunt never failed and Game.rivals_signal never failed
 
   // The rivals decide from this signal, the earlier ones with their claims, and their own dice.
   claim before rivals.chase(level, sightings, seen, dice) {

@@ -66,6 +66,15 @@ pub fn Session.respond(edit self, line: Str) -> List<Text> {
         == was.board.sightings(:player) + [sleuth.Sighting { signal, claimed }]
   }
 
+  // Whatever the code, naming a comet on the player's turn sends the partner there.
+  claim if old @game is some(was)
+      and was.board.phase == :signaling(:player)
+      and commands.parse(line) returns :pick(comet) {
+    @game is some(now)
+      and now.board.sightings(:player).size == was.board.sightings(:player).size + 1
+      and now.board.sightings(:player).last()?.claimed == comet
+  }
+
   @obey(commands.parse(line)) catch e {
     match e {
       Typo(typo) => [typo.advice]

@@ -6,6 +6,8 @@ pub type Worth = Int where 1 <= it <= 6
 // In a round, both teams get the same three worths, so that neither has a richer sky. They're
 // dealt to the comets separately, so that a team's own sky says nothing about the other's.
 pub fn worths(seed: Int, round: Int) -> [[Worth; 3]; 2] {
+  claim is_permutation(result[0], result[1])
+
   var dice = random.stream(seed, round), deck: [Worth; 6] = [1, 2, 3, 4, 5, 6]
   dice.shuffle(edit deck)
 
