@@ -1,5 +1,7 @@
 // A match between the player and the computer. Each of the player's moves is followed by whatever
 // the rivals do before the player's next one.
+part proofs/blind_rivals
+
 import random { Rng }
 import ./codes { Code, Comet }
 import ./decoys
@@ -19,6 +21,10 @@ pub type NoRoomForDecoys {}
 
 // The teams have separate dice, or the rivals' luck would depend on the player's code.
 pub type Game { level: Level, pub readonly board: Match, player_dice: Rng, rival_dice: Rng }
+  // Only the rivals' own turn touches their level or their dice.
+  claim every method except [send, send_comet, rivals_hunt, rivals_signal] {
+    @level == old @level and identical(@rival_dice, old @rival_dice)
+  }
 
 // The player has the same code, and hasn't been charged for another.
 pub spec fn keeps_player_code(before: Match, after: Match) -> Bool {
@@ -41,11 +47,23 @@ pub fn Game.new(settings: Settings, code: Code?) -> Game {
 
 pub fn Game.send_comet(edit self, comet: Comet, runs: [List<Flicker>]) -> List<Event> {
   claim before Game.send(_, sent) { (old @board).code(:player).comet_for(sent) == comet }
-  claim if fails { identical(@board, old @board) }
   claim if (old @board).phase == :signaling(:player) and runs.is_empty() { succeeds }
   claim keeps_player_code(old @board, @board)
   claim if succeeds {
     result[0] is :raced(:player, race) and race.reading.comet == comet
+  }
+
+  // Apart from rolling the player's dice, this is no more than a call of `send`.
+  claim before Game.send(sender, _) {
+    identical(sender, Game { ..old self, player_dice: sender.player_dice })
+  }
+
+  claim if succeeds {
+    any Game.send(sender, _) returned events { identical(self, sender) and result == events }
+  }
+
+  claim if fails {
+    identical(self, Game { ..old self, player_dice: @player_dice })
   }
 
   if @board.phase != :signaling(:player) { fail referee.Refusal.out_of_turn }
@@ -145,6 +163,9 @@ fn Game.rivals_hunt(edit self, signal: Signal) -> List<Event> {
 }
 
 fn Game.rivals_signal(edit self) -> List<Event> {
+  // They never see the player's sky.
+  claim before rivals.compose(_, _, _, worths, _) { worths == (old @board).worths(:rivals) }
+
   var events = List<Event>()
   losses_in_a_row = @board.team(:rivals).era.losses_in_a_row
   signals_left = @board.rounds - @board.round + 1

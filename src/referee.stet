@@ -115,6 +115,11 @@ pub spec fn is_same_moment(before: Match, after: Match) -> Bool {
   after.round == before.round and after.phase == before.phase
 }
 
+// Two matches have the same sky and length, and are at the same moment.
+pub spec fn is_same_schedule(one: Match, other: Match) -> Bool {
+  one.seed == other.seed and one.rounds == other.rounds and is_same_moment(one, other)
+}
+
 spec fn keeps_guess(was: Era, now: Era) -> Bool {
   was.guessed is none or now.guessed == was.guessed
 }

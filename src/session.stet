@@ -39,6 +39,10 @@ spec fn is_fair_change(board: Match, command: Command) -> Bool {
 pub fn Session.opening(self) -> List<Text> { [screen.welcome, ""] + @prompt() }
 
 pub fn Session.respond(edit self, line: Str) -> List<Text> {
+  // A game is only made once, from settings that were fixed before any code was typed.
+  claim before Game.new(settings, _) { old @game is none and settings == old @settings }
+  claim @settings == old @settings
+
   // The first code that's typed is agreed, unless it's ambiguous.
   claim if old @game is none and commands.parse(line) returns :agree(:typed(winks)) {
     agreed_winks(self) == if codes.is_ambiguous(winks) { none } else { some(winks) }
