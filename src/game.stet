@@ -93,6 +93,16 @@ pub fn Game.send(edit self, signal: Signal) -> List<Event> {
     @board.round == (old @board).round and @board.phase is :chasing(:rivals, _)
   }
 
+  // The rest of the news is of any guess and any change, without the rivals' new code.
+  claim if succeeds {
+    every event in result[1..] {
+      event == :changed(:rivals)
+        or (event is :guessed(:rivals, code, is_right)
+          and rivals.guess(@board.sightings(:player)) == code
+          and is_right == (code == @board.code(:player)))
+    }
+  }
+
   // The referee never has to refuse a move of the rivals'.
   claim Game.rivals_hunt never failed and Game.rivals_signal never failed
 
@@ -122,7 +132,9 @@ pub fn Game.send(edit self, signal: Signal) -> List<Event> {
 pub fn Game.chase(edit self, comet: Comet) -> Event {
   claim if fails { identical(self, old self) }
   claim keeps_player_code(old @board, @board)
-  claim if succeeds { result is :raced(:rivals, race) and race.chased == comet }
+  claim if succeeds {
+    last Match.chase(_, :player, comet) returned race and result == :raced(:rivals, race)
+  }
 
   :raced(:rivals, @board.chase(:player, comet))
 }

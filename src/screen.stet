@@ -92,6 +92,8 @@ fn chase_prompt(board: Match, signal: Signal) -> List<Text> {
   lines + ["Their sun flickers  {show(signal)}", "Which comet will you race them to? (or study)"]
 }
 
+pub fn news(events: [Event]) -> List<Text> { events.flat_map(event => tell(event)) }
+
 pub fn tell(event: Event) -> List<Text> {
   match event {
     :raced(:player, race) => tell_own_race(race)

@@ -1,4 +1,6 @@
 // The whole conversation: a line from the player goes in, and lines for the player come out.
+part proofs/secret_code
+
 import ./codes { Ambiguous, Code }
 import ./commands { CodeChoice, Command, Typo }
 import ./flickers { Wink }
@@ -38,7 +40,8 @@ spec fn is_fair_change(board: Match, command: Command) -> Bool {
 
 pub fn Session.opening(self) -> List<Text> { [screen.welcome, ""] + @prompt() }
 
-pub fn Session.respond(edit self, line: Str) -> List<Text> {
+// This uses no port, so the reply is all that the player gets to see.
+pub fn Session.respond(edit self, line: Str) -> List<Text> uses nothing {
   // A game is only made once, from settings that were fixed before any code was typed.
   claim before Game.new(settings, _) { old @game is none and settings == old @settings }
   claim @settings == old @settings
@@ -79,6 +82,26 @@ pub fn Session.respond(edit self, line: Str) -> List<Text> {
       and now.board.sightings(:player).last()?.claimed == comet
   }
 
+  // The reply to a move says nothing more than this, until the match is over.
+  claim every play(played, _) returned events {
+    @is_over or result == screen.news(events) + [""] + screen.prompt(played.board)
+  }
+
+  claim every play failed problem {
+    if problem is Refusal(reason) { result == [screen.refusal(reason)] }
+  }
+
+  // The report reveals every code, so it only comes when there's nothing left to play for.
+  claim before report.closing(board) {
+    commands.parse(line) returns :quit or (board.phase is :finished and board.is_guessed(:rivals))
+  }
+
+  claim if report.closing called { @is_over }
+  claim if @is_over and not old @is_over {
+    commands.parse(line) returns :quit
+      or (@game is some(now) and now.board.phase is :finished and now.board.is_guessed(:rivals))
+  }
+
   @obey(commands.parse(line)) catch e {
     match e {
       Typo(typo) => [typo.advice]
@@ -115,9 +138,7 @@ fn Session.obey(edit self, command: Command) -> List<Text> {
   edit game = @game else return @start(command)
   if consult(game.board, command) is some(answer) { return answer }
 
-  var lines = List<Text>()
-  for event in play(edit game, command) { lines += screen.tell(event) }
-
+  lines = screen.news(play(edit game, command))
   has_nothing_left = game.board.phase is :finished and game.board.is_guessed(:rivals)
   lines + [""] + if has_nothing_left { @close() } else { @prompt() }
 }

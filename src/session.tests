@@ -1,4 +1,5 @@
 import ./rivals { Level }
+import ./samples { code_of, signal_of }
 
 fn new_session(seed: Int, rounds: Int, level: Level = :keen) -> Session {
   Session(Settings { seed, rounds, level })
@@ -84,4 +85,39 @@ test "after the last comet, the player may still guess" {
 
   ending = talk.say("guess {notebook.show_code(talk.board().code(:rivals))}")
   expect ending.contains("guessed in round 1, after 1 signal") and talk.is_over
+}
+
+// Both teams have had one signal claimed, and the rivals' second is on its way.
+fn mid_match(rival_code: Code) -> Match {
+  var board = Match(7, 12, code_of("**.*", "*..*", ".*.*"), rival_code)
+  board.signal(:player, signal_of("..**.*...."))
+  _ = board.chase(:rivals, :amber)
+  board.signal(:rivals, signal_of("*....*****"))
+  _ = board.chase(:player, :amber)
+  board.signal(:player, signal_of("..*..*...."))
+  _ = board.chase(:rivals, :amber)
+  board.signal(:rivals, signal_of("*.*.*.*.*."))
+  board
+}
+
+test "the prompt, study and try are the same for two rival codes that both fit" {
+  one = mid_match(code_of("****", "*.*.", "...."))
+  other = mid_match(code_of(".*.*", "**..", "*..."))
+  expect screen.prompt(one) == screen.prompt(other)
+
+  // Trying the real code mustn't be a free guess.
+  command = commands.parse(each("study", "study mine", "try **** *.*. ....", "try *... .... ****"))
+  answer = consult(one, command) else panic("that's a question")
+  expect consult(other, command) == answer
+}
+
+test "study and try both show the signal that's on its way" {
+  board = mid_match(code_of("****", "*.*.", "...."))
+  expect study(board, :rivals).last() == "Their sun flickers  *.*.*.*.*."
+  expect not study(board, :player).join("\n").contains("*.*.*.*.*.")
+  expect consult(board, commands.parse("try **** .*.* ....")) == [
+    "  *[....]*****  means Coral, as they claimed",
+    "  *[.*.*].*.*.  means Beryl (the new signal)",
+    "That code fits every claim so far.",
+  ]
 }
