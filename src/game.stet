@@ -31,6 +31,17 @@ pub spec fn keeps_player_code(before: Match, after: Match) -> Bool {
   referee.is_same_era(before, after, :player)
 }
 
+// What the news of an event tells the player that a team has gained or lost.
+spec fn points(event: Event, side: Side) -> Int {
+  match event {
+    :raced(_, race) if race.winner == side => race.worth
+    :changed(changer) if changer == side => -referee.change_cost
+    :guessed(guesser, _, true) if guesser == side => referee.guess_prize
+    :guessed(guesser, _, false) if guesser == side => -referee.guess_penalty
+    else => 0
+  }
+}
+
 // The partner makes up a code if the player doesn't give one.
 pub fn Game.new(settings: Settings, code: Code?) -> Game {
   claim if code is some(given) { result.board.code(:player) == given }
@@ -101,6 +112,17 @@ pub fn Game.send(edit self, signal: Signal) -> List<Event> {
           and rivals.guess(@board.sightings(:player)) == code
           and is_right == (code == @board.code(:player)))
     }
+  }
+
+  // No points move, and the rivals take no new code, without the player being told.
+  claim if succeeds {
+    every side: Side {
+      @board.score(side) == (old @board).score(side) + result.sum(event => points(event, side))
+    }
+  }
+
+  claim if succeeds {
+    result.has(:changed(:rivals)) != referee.is_same_era(old @board, @board, :rivals)
   }
 
   // The referee never has to refuse a move of the rivals'.

@@ -47,8 +47,21 @@ pub const help = """
   it is a wink. A change of code is public, and makes the old signals useless.
   """
 
+const help_has_price = help.contains("It costs {change_cost} points")
+
+claim help_has_price
+
+// The prompt for a signal announces this price for a change.
+pub spec fn announces(lines: [Text], price: Int) -> Bool {
+  lines.size >= 2 and lines[lines.size - 2].ends_with("A change costs {price} points.")
+}
+
+pub spec fn confirms(line: Str, price: Int) -> Bool { line.starts_with("You pay {price} points") }
+
 // Shows what the player needs for the next move, and asks for it.
 pub fn prompt(board: Match) -> List<Text> {
+  claim if board.phase is :signaling(_) { announces(result, change_cost) }
+
   match board.phase {
     :signaling(_) => signal_prompt(board)
     :chasing(_, signal) => chase_prompt(board, signal)
@@ -95,6 +108,11 @@ fn chase_prompt(board: Match, signal: Signal) -> List<Text> {
 pub fn news(events: [Event]) -> List<Text> { events.flat_map(event => tell(event)) }
 
 pub fn tell(event: Event) -> List<Text> {
+  claim if event == :changed(:player) { confirms(result[0], change_cost) }
+  claim if event == :changed(:rivals) {
+    result[0].starts_with("The rivals pay {change_cost} points")
+  }
+
   match event {
     :raced(:player, race) => tell_own_race(race)
     :raced(:rivals, race) => [tell_rival_race(race)]

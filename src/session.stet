@@ -1,5 +1,5 @@
 // The whole conversation: a line from the player goes in, and lines for the player come out.
-part proofs/secret_code
+part proofs/fair_price, proofs/secret_code
 
 import ./codes { Ambiguous, Code }
 import ./commands { CodeChoice, Command, Typo }
