@@ -6,6 +6,9 @@ import ./sleuth { Suspects }
 pub fn scores(board: Match) -> Text { "You {board.score(:player)}, Rivals {board.score(:rivals)}" }
 
 pub fn closing(board: Match) -> List<Text> {
+  claim result[1].starts_with("You {board.score(:player)}, Rivals {board.score(:rivals)}.")
+  claim result[2..] == codes_of(board, :player) + codes_of(board, :rivals)
+
   outcome(board) + codes_of(board, :player) + codes_of(board, :rivals)
 }
 
@@ -25,17 +28,33 @@ fn outcome(board: Match) -> List<Text> {
 }
 
 fn codes_of(board: Match, side: Side) -> List<Text> {
+  // Below the heading is a row for each code that the team has had, the oldest first.
+  spec past = board.team(side).past_eras
+  claim result.size == past.size + 3
+  claim every at, era in past { result[at + 2] == era_row(era) }
+  claim result.last() == era_row(board.team(side).era)
+
   team = board.team(side)
   owner = if side == :player { "Your code" } else { "The rivals' code" }
   eras = team.past_eras + [team.era]
-  ["", row(owner, "Amber Beryl Coral")] + eras.map(
-    era => row("  from round {era.first_round}", "{notebook.show_code(era.code)}   {fate(era)}")
-  )
+  ["", row(owner, "Amber Beryl Coral")] + eras.map(era => era_row(era))
+}
+
+fn era_row(era: Era) -> Text {
+  claim result.ends_with("{notebook.show_code(era.code)}   {fate(era)}")
+
+  row("  from round {era.first_round}", "{notebook.show_code(era.code)}   {fate(era)}")
 }
 
 fn row(label: Str, rest: Str) -> Text { "{label.pad_end(17)} {rest}" }
 
 fn fate(era: Era) -> Text {
+  claim if era.guessed is some(guessed) {
+    result.starts_with("guessed in round {guessed.round}, after ")
+  } else {
+    result.starts_with("never guessed")
+  }
+
   if era.guessed is some(guessed) {
     return "guessed in round {guessed.round}, after {guessed.signals_seen.with_noun("signal", "signals")}"
   }
