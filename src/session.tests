@@ -69,6 +69,7 @@ test "refused moves and free advice leave the match as it was" {
     ("study", "The rivals' past signals"),
     ("study mine", "Your signals"),
     ("help", "On your turn"),
+    ("change", "Type change and three winks"),
   )
   expect talk.say(line).starts_with(reply)
   expect talk.board() == before
@@ -120,4 +121,11 @@ test "study and try both show the signal that's on its way" {
     "  *[.*.*].*.*.  means Beryl (the new signal)",
     "That code fits every claim so far.",
   ]
+}
+
+test "a comet is paid the worth that the prompt gave it" (seed: Int, comet: codes.Comet) {
+  var talk = new_session(seed, 12)
+  row = talk.say("random").lines().first_where(line => line.contains(comet.title))
+    else panic("the prompt lists each comet")
+  expect talk.respond(comet.name)[2].ends_with(" gain {row.last_bytes(1)}.")
 }

@@ -1,11 +1,23 @@
 // Plays whole matches, and audits what was printed as a suspicious player would: from the text
 // alone, without the referee or the partner.
+import ./codes { Code }
 import ./game { Settings }
 import ./notebook
 import ./rivals { Level }
 import ./session { Session }
 
-type Extra = nothing | change | wild_guess | lucky_guess | nonsense
+type Extra =
+  | nothing
+  | change
+  | typed_change(Code)
+  | wild_guess
+  | lucky_guess
+  | study
+  | study_mine
+  | trial(Code)
+  | lucky_trial
+  | nonsense
+  | typo
 
 type FewRounds = Int where 1 <= it <= 6
 
@@ -22,6 +34,7 @@ data Tale { score: Int = 0, codes: List<CodeTale> = [CodeTale { first_round: 1 }
 
 data CodeTale {
   first_round: Int,
+  typed: List<Text> = [],           // The winks, if the player chose them.
   claims: List<(Text, Text)> = [],  // Each is a signal and a comet's title.
   fate: Text = "never guessed",
 }
@@ -36,6 +49,58 @@ fn comet_after(line: Str, phrase: Str) -> Text? {
   (try rest)[..5]
 }
 
+// Searches the printed signal for each wink.
+fn fits(winks: [Text], claims: [(Text, Text)]) -> Bool {
+  claims.all(((signal, claimed)) => {
+    first = Comet.all.min_by(comet => signal.find_bytes(winks[Int(comet)]) else 99)
+      else panic("there are comets")
+    signal.contains(winks[Int(first)]) and first.title == claimed
+  })
+}
+
+// Counts the codes that fit, by where each of the 16 patterns first turns up in each signal.
+fn count_fitting(claims: [(Text, Text)]) -> Int {
+  patterns = List.filled_by(16, number => number.to_radix(2, 4).replace("1", "*").replace("0", "."))
+  clues = claims.map(
+    ((signal, claimed)) => (
+      patterns.map(pattern => signal.find_bytes(pattern) else 99),
+      Comet.all.find_where(comet => comet.title == claimed) else panic("not a comet"),
+    )
+  )
+
+  var count = 0
+  for number in 0..16 * 16 * 16 {
+    code = [number / 256, number / 16 % 16, number % 16]
+    if code[0] == code[1] or code[0] == code[2] or code[1] == code[2] { continue }
+    if clues.all(((starts, claimed)) => {
+      start = starts[code[claimed]]
+      start < 99
+        and starts[code[0]] >= start
+        and starts[code[1]] >= start
+        and starts[code[2]] >= start
+    }) {
+      count += 1
+    }
+  }
+
+  count
+}
+
+// The number of codes that a line says still fit, if it gives one.
+fn count_in(line: Str) -> Int? {
+  if line.contains("one code fits") or line.contains("only it fit") { return 1 }
+
+  (before, some(_)) = line.cut_text(" codes ") else return none
+  (try before.words().last()).trim_prefix("(").replace(",", "").to_int()
+}
+
+// The winks in a line that the player typed.
+fn winks_in(line: Str) -> List<Text> {
+  line.words().list().filter(word => word[0] is '*' | '.').map(word => "{word}")
+}
+
+fn Tale.claims(self) -> [(Text, Text)] { @codes[@codes.size - 1].claims }
+
 fn Tale.note_claim(edit self, signal: Str, comet: Str) {
   @codes[@codes.size - 1].claims.push((signal, comet))
 }
@@ -46,8 +111,13 @@ fn Tale.note_guessed(edit self, round: Int) {
 }
 
 fn follow(lines: [Str]) -> (Tale, Tale) {
-  var ours = Tale {}, theirs = Tale {}, round = 1, signal = ""
+  var ours = Tale {}, theirs = Tale {}, round = 1, signal = "", typed = ""
   for line in lines {
+    if line.starts_with("> ") {
+      typed = line
+      continue
+    }
+
     ours.score += number_after(line, "You gain ")
       - number_after(line, "You lose ")
       - number_after(line, "You pay ")
@@ -55,19 +125,38 @@ fn follow(lines: [Str]) -> (Tale, Tale) {
       - number_after(line, "They lose ")
       - number_after(line, "The rivals pay ")
 
-    if line.starts_with("=== Round") { round = number_after(line, "Round ") }
+    if line.starts_with("=== Round") {
+      round = number_after(line, "Round ")
+      expect round == theirs.codes.sum(code => code.claims.size) + 1
+      expect line.ends_with("You {ours.score}, Rivals {theirs.score}")
+    }
+
+    // The notebook's answers are what anyone could work out from the lines above them.
+    if count_in(line) is some(count) and not line.starts_with("  from round") {
+      expect count
+        == count_fitting(if typed == "> study" { theirs.claims() } else { ours.claims() })
+    }
+
+    if line.starts_with("That code fits") or line.starts_with("That can't be") {
+      expect line.starts_with("That code fits") == fits(winks_in(typed), theirs.claims())
+    }
+
     if line.contains("sun flickers") { signal = line.last_bytes(10) }
     if comet_after(line, "sets off for ") is some(comet) { ours.note_claim(signal, comet) }
     if (comet_after(line, "They fly to ") else comet_after(line, "they claim ")) is some(comet) {
       theirs.note_claim(signal, comet)
     }
 
-    if line.starts_with("You pay") { ours.codes.push(CodeTale { first_round: round }) }
+    if line.starts_with("You pay") {
+      ours.codes.push(CodeTale { first_round: round, typed: winks_in(typed) })
+    }
+
     if line.starts_with("The rivals pay") { theirs.codes.push(CodeTale { first_round: round }) }
     if line.starts_with("The rivals have cracked") { ours.note_guessed(round) }
     if line.starts_with("That's their code") { theirs.note_guessed(round) }
   }
 
+  ours.codes[0].typed = winks_in(lines[0])
   (ours, theirs)
 }
 
@@ -78,12 +167,10 @@ fn audit(code: CodeTale, row: Str) {
   expect first_round.to_int() == code.first_round
   expect row.contains(code.fate)
 
-  winks = [amber, beryl, coral]
-  for (signal, claimed) in code.claims {
-    first = Comet.all.min_by(comet => signal.find_bytes(winks[Int(comet)]) else 99)
-      else panic("there are comets")
-    expect signal.contains(winks[Int(first)]) and first.title == claimed
-  }
+  winks: List<Text> = [amber, beryl, coral]
+  expect fits(winks, code.claims)
+  if not code.typed.is_empty() { expect winks == code.typed }
+  if code.fate == "never guessed" { expect count_in(row) == count_fitting(code.claims) }
 }
 
 fn line_for(extra: Extra, talk: Session) -> Text {
@@ -91,21 +178,30 @@ fn line_for(extra: Extra, talk: Session) -> Text {
   match extra {
     :nothing => "look"
     :change => "change random"
+    :typed_change(code) => "change {notebook.show_code(code)}"
     :wild_guess => "guess .... **** *..."
     :lucky_guess => "guess {notebook.show_code(game.board.code(:rivals))}"
+    :study => "study"
+    :study_mine => "study mine"
+    :trial(code) => "try {notebook.show_code(code)}"
+    :lucky_trial => "try {notebook.show_code(game.board.code(:rivals))}"
     :nonsense => "send .........."
+    :typo => "change"
   }
 }
 
-fn audit_match(seed: Int, level: Level, rounds: Int, turns: [Turn]) -> Text {
+// The line as a terminal would show it, and then its reply.
+fn enter(edit talk: Session, line: Str) -> List<Text> { ["> {line}"] + talk.respond(line) }
+
+fn audit_match(seed: Int, level: Level, rounds: Int, first_code: Code?, turns: [Turn]) -> Text {
   var talk = Session(Settings { seed, rounds, level })
-  var printed = talk.respond("random")
+  var printed = enter(edit talk, first_code.map(code => notebook.show_code(code)) else "random")
   for turn in turns {
-    if not talk.is_over { printed += talk.respond(line_for(turn.extra, talk)) }
-    if not talk.is_over { printed += talk.respond(turn.comet.name) }
+    if not talk.is_over { printed += enter(edit talk, line_for(turn.extra, talk)) }
+    if not talk.is_over { printed += enter(edit talk, turn.comet.name) }
   }
 
-  if not talk.is_over { printed += talk.respond("done") }
+  if not talk.is_over { printed += enter(edit talk, "done") }
 
   text = printed.join("\n")
   lines = text.lines()
@@ -126,14 +222,29 @@ fn audit_match(seed: Int, level: Level, rounds: Int, turns: [Turn]) -> Text {
 test "the closing report agrees with all that was printed before it" (
   seed: Int,
   level: Level,
+  first_code: Code?,
   turns: [Turn; 10],
   rounds: FewRounds,
 ) {
   set_time_limit(120s)
-  _ = audit_match(seed, level, rounds, turns)
+  _ = audit_match(seed, level, rounds, first_code, turns)
 }
 
 test "the same goes for a long match, in which the rivals crack the code" {
   turns = List.filled_by(60, at => Turn { extra: :nothing, comet: Comet.all[at % 3] })
-  expect audit_match(each(1..4), each(Level.all), 30, turns).contains("The rivals have cracked")
+  expect audit_match(each(1..4), each(Level.all), 30, none, turns)
+    .contains("The rivals have cracked")
+}
+
+test "and for one in which the player studies until the rivals' code is plain" {
+  turns = List.filled_by(60, at => Turn {
+    extra: if at % 2 == 0 { :lucky_trial } else { :study },
+    comet: Comet.all[at % 3],
+  })
+
+  // With seed 1, their code has a near twin that no signal rules out.
+  (seed, last_answer) = each((1, "Only 2 codes fit"), (3, "Only one code fits"))
+  text = audit_match(seed, :dozy, 30, none, turns)
+  expect text.contains(last_answer)
+  expect not text.contains("That can't be their code")
 }
