@@ -17,7 +17,6 @@ pub fn bury_with(code: Code, comet: Comet, decoys: [List<Flicker>], edit dice: R
   var depths = List.filled_by(places, place => place)
   dice.shuffle(edit depths)
   proof can_open_a_signal(code, comet)
-  prove depths.has(0)
   for at, depth in depths {
     invariant if decoys.is_empty() { not depths[..at].has(0) }
 
@@ -27,6 +26,8 @@ pub fn bury_with(code: Code, comet: Comet, decoys: [List<Flicker>], edit dice: R
         and reading.place == depth
         and decoys.all(decoy => has_run(signal, decoy))
     )
+
+    // If no other depth will do, the wink can go at the very start.
     prove if decoys.is_empty() and depth == 0 { not fitting.is_empty() }
     if not fitting.is_empty() { return fitting[dice.below(fitting.size)] }
   }

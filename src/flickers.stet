@@ -59,10 +59,7 @@ pub fn parse(word: Str) -> List<Flicker>? {
   claim (result is not none) == every mark in word.bytes { mark is '*' | '1' | '.' | '0' }
 
   var flickers = List<Flicker>()
-  for at, mark in word.bytes {
-    invariant flickers.size == at
-      and every done, flicker in flickers { is_mark_for(word[done], flicker) }
-
+  for mark in word.bytes {
     match mark {
       '*' | '1' => flickers.push(:bright)
       '.' | '0' => flickers.push(:dark)

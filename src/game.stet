@@ -42,6 +42,11 @@ spec fn points(event: Event, side: Side) -> Int {
   }
 }
 
+// The code that the rivals guessed after a race, if they did.
+spec fn named_code(events: [Event]) -> Code? {
+  if events.get(1) is some(:guessed(:rivals, code, _)) { code } else { none }
+}
+
 // The partner makes up a code if the player doesn't give one.
 pub fn Game.new(settings: Settings, code: Code?) -> Game {
   claim if code is some(given) { result.board.code(:player) == given }
@@ -112,6 +117,15 @@ pub fn Game.send(edit self, signal: Signal) -> List<Event> {
           and rivals.guess(@board.sightings(:player)) == code
           and is_right == (code == @board.code(:player)))
     }
+  }
+
+  claim if succeeds {
+    named_code(result)
+      == if (old @board).is_guessed(:player) {
+        none
+      } else {
+        rivals.guess(@board.sightings(:player))
+      }
   }
 
   // No points move, and the rivals take no new code, without the player being told.

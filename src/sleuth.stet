@@ -33,15 +33,12 @@ fn all_codes() -> List<Code> {
   claim every code: Code { result.has(code) }
   claim has_no_repeats(result)
 
-  proof flickers.no_wink_is_left_out()
   proof flickers.no_wink_is_listed_twice()
   var found = List<Code>()
   for at, amber in all_winks {
     invariant every code: Code { found.has(code) == all_winks[..at].has(code.winks[0]) }
-    invariant has_no_repeats(found)
 
     more = codes_with_amber(amber)
-    prove not all_winks[..at].has(amber)
     proof joining_adds_no_repeats(found, more)
     found.append(more)
   }
@@ -53,15 +50,11 @@ fn codes_with_amber(amber: Wink) -> List<Code> {
   claim every code: Code { result.has(code) == (code.winks[0] == amber) }
   claim has_no_repeats(result)
 
-  proof flickers.no_wink_is_left_out()
-  proof flickers.no_wink_is_listed_twice()
   var found = List<Code>()
   for at, beryl in all_winks {
     invariant every code: Code {
       found.has(code) == (code.winks[0] == amber and all_winks[..at].has(code.winks[1]))
     }
-
-    invariant has_no_repeats(found)
 
     more = codes_with_both(amber, beryl)
     prove not all_winks[..at].has(beryl)
@@ -79,7 +72,6 @@ fn codes_with_both(amber: Wink, beryl: Wink) -> List<Code> {
 
   claim has_no_repeats(result)
 
-  proof flickers.no_wink_is_left_out()
   proof flickers.no_wink_is_listed_twice()
   var found = List<Code>()
   for at, coral in all_winks {

@@ -18,10 +18,6 @@ spec fn chased_comet(events: [Event]) -> Comet? {
   if events.first() is some(:raced(:player, race)) { race.chased } else { none }
 }
 
-spec fn named_code(events: [Event]) -> Code? {
-  if events.get(1) is some(:guessed(:rivals, code, _)) { code } else { none }
-}
-
 pub proof fn start_hides_code(settings: Settings, code: Code?, other_code: Code?) {
   claim same_for_rivals(Game(settings, code), Game(settings, other_code))
 }
@@ -39,7 +35,7 @@ pub fn signal_hides_code(edit one: Game, edit other: Game, signal: Signal) -> Pr
   events = one.send(signal) catch _ { List<Event>() }
   other_events = other.send(signal) catch _ { List<Event>() }
   prove chased_comet(events) == chased_comet(other_events)
-  prove if are_told_the_same { named_code(events) == named_code(other_events) }
+  prove one.board.sightings(:player) == other.board.sightings(:player)
   proof_only(
     same_for_rivals(one, other)
       and chased_comet(events) == chased_comet(other_events)

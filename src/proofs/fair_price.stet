@@ -13,7 +13,6 @@ pub fn change_costs_what_was_said(edit talk: Session, line: Str) -> ProofOnly<Bo
   after = (talk.game else return proof_only(false)).board
 
   spec paid = before.score(:player) - after.score(:player)
-  prove paid == referee.change_cost
   prove reply[0] == screen.tell(:changed(:player))[0]
   proof_only(
     screen.confirms(reply[0], paid)

@@ -52,6 +52,8 @@ pub fn answer_hides_code(edit one: Session, edit other: Session, line: Str) -> B
 
   board = (one.game else return false).board
   other_board = (other.game else return false).board
+
+  // These are the replies to look, study mine and study.
   proof prompt_hides_code(board, other_board)
   proof study_hides_code(board, other_board, :player)
   proof study_hides_code(board, other_board, :rivals)
