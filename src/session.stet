@@ -38,6 +38,13 @@ spec fn is_fair_change(board: Match, command: Command) -> Bool {
     and if choice is :typed(winks) { not codes.is_ambiguous(winks) }
 }
 
+// The line is a typo, or a command that makes no move and doesn't end the match.
+spec fn is_question(line: Str) -> Bool {
+  if commands.parse(line) returns command {
+    command is :study(_) | :try_out(_) | :agree(_) | :look | :help
+  }
+}
+
 pub fn Session.opening(self) -> List<Text> { [screen.welcome, ""] + @prompt() }
 
 // This uses no port, so the reply is all that the player gets to see.
@@ -80,6 +87,23 @@ pub fn Session.respond(edit self, line: Str) -> List<Text> uses nothing {
     @game is some(now)
       and now.board.sightings(:player).size == was.board.sightings(:player).size + 1
       and now.board.sightings(:player).last()?.claimed == comet
+  }
+
+  // The player guesses and chases what was typed.
+  claim before Game.guess(_, code) {
+    commands.parse(line) returns :guess(winks) and code.winks == winks
+  }
+
+  claim before Game.chase(_, comet) {
+    commands.parse(line) returns command
+      and command is :pick(named) | :chase(named)
+      and named == comet
+  }
+
+  // A question, or a line that's refused, costs nothing.
+  claim if is_question(line) and old @game is not none { identical(self, old self) }
+  claim if old @game is some(was) and Session.obey failed _ {
+    @game is some(now) and now.board == was.board
   }
 
   // The reply to a move says nothing more than this, until the match is over.

@@ -36,13 +36,6 @@ proof fn study_hides_code(one: Match, other: Match, side: Side) {
   claim study(one, side) == study(other, side)
 }
 
-// The line is a typo, or a command that makes no move and doesn't end the match.
-spec fn is_question(line: Str) -> Bool {
-  if commands.parse(line) returns command {
-    command is :study(_) | :try_out(_) | :agree(_) | :look | :help
-  }
-}
-
 pub fn answer_hides_code(edit one: Session, edit other: Session, line: Str) -> Bool fails nothing {
   proved require is_question(line)
   proved require one.game is some(first)
