@@ -17,6 +17,8 @@
 5. A comet's points go to one team, once. A move that's refused costs nothing.
 6. My notebook never rules out the rivals' real code.
 7. The closing report shows the scores, every code, and the true moment that each was guessed.
+8. Until I guess the rivals' code or the match ends, I'm told nothing of it but their flickers, their
+   claims, and whether my guesses are right.
 
 ## Other rules
 - Comets are worth 1 to 6. Both teams get the same three worths in a round, dealt to the comets
@@ -30,7 +32,8 @@
   pays its prize once. After the last race, the match ends at once if their code is guessed.
 - A guess or a trial of an ambiguous code is refused for free.
 - The rivals guess once a round, when at most two codes fit, and pay for a wrong guess as the player
-  does. They don't use the verdict, so after a lucky guess they can still chase the wrong comet.
+  does. They only use the verdict to stop guessing a code that they've got right, so after a lucky
+  guess they can still chase the wrong comet.
 - The rivals change their code when it's guessed, or after losing 6 (dozy), 4 (keen) or 3
   (ruthless) comets in a row, if they have at least three signals left.
 - The end of the input acts as `quit`. A match that's left early has its report, but no winner.

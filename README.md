@@ -36,23 +36,59 @@ to you, risk a cheap comet or pay for a new code. And once you know theirs, you 
 for naming it, or keep quiet and take their comets until they notice.
 
 ## What's proved
-- A partner claims exactly the comet whose wink comes first in the signal. When you name a comet,
-  the signal that's sent for you means that comet.
-- A code is refused exactly when two comets share a wink. With any other, a signal that begins with
-  a comet's wink means that comet.
+Each proof is about the calls that return, so none of them rules out a crash.
+
+**Your code**
+- A partner claims exactly the comet whose wink comes first in the signal.
+- The code that you type, at the start or in a change, is the one that your partner then reads by.
+  No line but a change alters it.
+- A code is refused exactly when two comets share a wink. With any other, naming a comet on your
+  turn sends your partner there. If you ask for decoys and a signal is sent, they're in it.
+
+**Secrets**
 - The rivals' chase and guess are worked out from your signals, your partner's claims, their level
-  and their own dice, and nothing else. That their dice don't depend on your code is only tested.
-- A team's code changes only when it pays the price of a change, exactly. That the screen announces
-  the same price is only tested.
+  and their own dice. In two matches with the same settings, flickers, claims and moves, their dice,
+  chases, codes and signals are the same too, whatever your codes are and however often you change
+  them. So are their guesses, except that they stop guessing a code once they've got it right.
+- Until you guess the rivals' code, the prompts and the replies to `study`, `try`, `look` and `help`
+  are the same whichever code it is, among those that fit their signals. The reply to a move is just
+  its news and the next prompt, and the news has neither their code nor where their wink was.
+- No line brings the closing report, which reveals the codes, unless you quit, or the races are over
+  and you've guessed their code.
+
+**Points and rounds**
+- A team's code changes only when it pays the price of a change, exactly. That's the price in the
+  prompt for your signal, in the help, and in the news of the change.
 - A race pays the comet's worth to one team: the chasers if they picked it, and otherwise the
-  senders. A move that the referee refuses changes nothing.
+  senders. Both teams get the same three worths in a round.
 - A guess is right exactly when it names the code, and pays or costs the set amount. The round of a
   right guess is recorded, and never changed.
-- The codes that `study` works out are exactly those that fit a team's signals, and the real code
-  always fits.
+- A round is one race for each team's signal, and a match that's finished has had all its rounds. A
+  guess or a change leaves the round, the turn and any signal on its way as they were.
+- A question, or a line that's refused, changes no score, code or turn. The rivals never make a move
+  that the referee refuses.
+- The closing report has both scores, and a row for each code, with the recorded round if it was
+  guessed.
+
+**The notebook**
+- The codes that `study` works out are exactly those that fit a team's signals, each listed once,
+  and the real code always fits.
+
+### Where the proofs stop
+- They begin once a line is split into words and recognized as a command. The words of a code are
+  proved to spell its winks, but that each command is recognized is only tested.
+- They end at the lines of a reply. That main.stet prints those and nothing else is only tested, and
+  so is how a code is written out.
+- The rivals' blindness is proved a move at a time, for each kind of move that there is today
+  (src/proofs/blind_rivals.stet).
+- The dice are ordinary random numbers, so whoever knows the seed can work out the rivals' code.
 
 ## What's only tested
-Reading commands, and all that's printed, including the closing report, which tests audit against
-whole matches. Also that both teams get the same three worths in a round, that the decoys you ask
-for are in the signal, and how well each level plays. That a signal is found for each comet, and
-that the rivals' moves are legal, is checked at run time.
+Every code that can be typed is tried, at the start and as a change. Whole matches are audited from
+their printed text alone: the scores, the "codes fit" counts, the verdicts of `try`, and the codes
+and moments in the closing report. The rest of the wording is tested by examples. So is it that
+decoys which fit are accepted, that your random code is unrelated to the rivals', and how well each
+level plays.
+
+That a random code has three different winks, and that the rivals find a comet to chase and a signal
+to send, is checked at run time.
