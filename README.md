@@ -71,14 +71,15 @@ Each proof is about the calls that return, so none of them rules out a crash.
   guessed.
 
 **The notebook**
-- The codes that `study` works out are exactly those that fit a team's signals, each listed once,
-  and the real code always fits.
+- The codes that the notebook works out from some signals are exactly those that fit them, each
+  listed once, and a team's real code always fits its own. That `study` gives it the right team's
+  signals is only tested.
 
 ### Where the proofs stop
 - They begin once a line is split into words and recognized as a command. The words of a code are
   proved to spell its winks, but that each command is recognized is only tested.
 - They end at the lines of a reply. That main.stet prints those and nothing else is only tested, and
-  so is how a code is written out.
+  so is how a code, or the notebook's list and count of codes, is written out.
 - The rivals' blindness is proved a move at a time, for each kind of move that there is today
   (src/proofs/blind_rivals.stet).
 - The dice are ordinary random numbers, so whoever knows the seed can work out the rivals' code.

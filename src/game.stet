@@ -63,6 +63,7 @@ pub fn Game.new(settings: Settings, code: Code?) -> Game {
 
 pub fn Game.send_comet(edit self, comet: Comet, runs: [List<Flicker>]) -> List<Event> {
   claim before Game.send(_, sent) { (old @board).code(:player).comet_for(sent) == comet }
+  claim before Game.send(_, sent) { last decoys.bury_with(_, _, runs, _) returned some(sent) }
   claim if (old @board).phase == :signaling(:player) and runs.is_empty() { succeeds }
   claim keeps_player_code(old @board, @board)
   claim if succeeds {

@@ -168,6 +168,10 @@ pub fn Match.signal_from(self, side: Side) -> Signal? {
 // What each comet is worth in this round, if this team signals it.
 pub fn Match.worths(self, side: Side) -> [Worth; 3] { sky.worths(@seed, @round)[Int(side)] }
 
+pub proof fn neither_sky_is_richer(board: Match) {
+  claim is_permutation(board.worths(:player), board.worths(:rivals))
+}
+
 pub fn Match.signal(edit self, sender: Side, signal: Signal) {
   claim fails == (old @phase != :signaling(sender) or @code(sender).read(signal) is none)
   claim if fails { identical(self, old self) }

@@ -89,7 +89,16 @@ pub fn Session.respond(edit self, line: Str) -> List<Text> uses nothing {
       and now.board.sightings(:player).last()?.claimed == comet
   }
 
-  // The player guesses and chases what was typed.
+  // The player signals, guesses and chases what was typed.
+  claim before Game.send_comet(_, comet, runs) {
+    commands.parse(line) returns command
+      and if command is :bury(named, asked) {
+        named == comet and asked == runs
+      } else {
+        command == :pick(comet)
+      }
+  }
+
   claim before Game.guess(_, code) {
     commands.parse(line) returns :guess(winks) and code.winks == winks
   }
@@ -140,6 +149,12 @@ pub fn Session.respond(edit self, line: Str) -> List<Text> uses nothing {
 
 // Ends the match where it stands, and reveals everything.
 pub fn Session.close(edit self) -> List<Text> {
+  claim @is_over
+  claim if @game is some(ended) {
+    closing = report.closing(ended.board)
+    result.size >= closing.size and result[..closing.size] == closing
+  }
+
   @is_over = true
   game = @game else return ["The comets pass unclaimed."]
   Settings { seed, rounds, level } = @settings
