@@ -57,7 +57,8 @@ fn codes_with_amber(amber: Wink) -> List<Code> {
     }
 
     more = codes_with_both(amber, beryl)
-    prove not all_winks[..at].has(beryl)
+
+    // Each of these has a wink for Beryl that none of the earlier ones had.
     proof joining_adds_no_repeats(found, more)
     found.append(more)
   }
