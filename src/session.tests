@@ -75,6 +75,15 @@ test "refused moves and free advice leave the match as it was" {
   expect talk.board() == before
 }
 
+test "the same seed and moves repeat a match, even if a line was refused on the way" {
+  var first = new_session(7, 3), replay = new_session(7, 3)
+  expect first.say("**.* *..* .*.*") == replay.say("**.* *..* .*.*")
+  expect first.say("amber .......").starts_with("Those decoys don't fit")
+  for line in ["a", "b", "change random", "a", "b", "done"] {
+    expect first.say(line) == replay.say(line)
+  }
+}
+
 test "after the last comet, the player may still guess" {
   var talk = new_session(7, 1)
   for line in ["random", "a"] { _ = talk.say(line) }
