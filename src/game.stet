@@ -79,9 +79,7 @@ pub fn Game.send_comet(edit self, comet: Comet, runs: [List<Flicker>]) -> List<E
     any Game.send(sender, _) returned events { identical(self, sender) and result == events }
   }
 
-  claim if fails {
-    identical(self, Game { ..old self, player_dice: @player_dice })
-  }
+  claim if fails { identical(self, old self) }
 
   if @board.phase != :signaling(:player) { fail referee.Refusal.out_of_turn }
 
@@ -178,7 +176,7 @@ pub fn Game.chase(edit self, comet: Comet) -> Event {
 
 pub fn Game.change_code(edit self, code: Code?) -> Event {
   claim fails == ((old @board).phase is :finished | :chasing(:player, _))
-  claim if fails { identical(@board, old @board) }
+  claim if fails { identical(self, old self) }
   claim if succeeds {
     result == :changed(:player) and referee.paid_for_change(old @board, @board, :player)
   }

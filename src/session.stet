@@ -109,11 +109,9 @@ pub fn Session.respond(edit self, line: Str) -> List<Text> uses nothing {
       and named == comet
   }
 
-  // A question, or a line that's refused, costs nothing.
+  // A question, or a line that's refused, leaves no trace, even in the dice.
   claim if is_question(line) and old @game is not none { identical(self, old self) }
-  claim if old @game is some(was) and Session.obey failed _ {
-    @game is some(now) and now.board == was.board
-  }
+  claim if Session.obey failed _ { identical(self, old self) }
 
   // The reply to a move says nothing more than this, until the match is over.
   claim every play(played, _) returned events {
