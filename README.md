@@ -65,8 +65,8 @@ Each proof is about the calls that return, so none of them rules out a crash.
   right guess is recorded, and never changed.
 - A round is one race for each team's signal, and a match that's finished has had all its rounds. A
   guess or a change leaves the round, the turn and any signal on its way as they were.
-- A question, or a line that's refused, changes no score, code or turn. The rivals never make a move
-  that the referee refuses.
+- A question, or a line that's refused, changes no score, code or turn, and no later roll of the
+  dice. The rivals never make a move that the referee refuses.
 - The closing report has both scores, and a row for each code, with the recorded round if it was
   guessed.
 

@@ -83,8 +83,11 @@ pub fn Game.send_comet(edit self, comet: Comet, runs: [List<Flicker>]) -> List<E
 
   if @board.phase != :signaling(:player) { fail referee.Refusal.out_of_turn }
 
-  signal = decoys.bury_with(@board.code(:player), comet, runs, edit @player_dice)
+  // The rolls only count if the move is made.
+  var dice = @player_dice
+  signal = decoys.bury_with(@board.code(:player), comet, runs, edit dice)
     else fail NoRoomForDecoys {}
+  @player_dice = dice
   @send(signal)
 }
 
@@ -183,7 +186,9 @@ pub fn Game.change_code(edit self, code: Code?) -> Event {
 
   claim if succeeds and code is some(given) { @board.code(:player) == given }
 
-  @board.change_code(:player, code else Code.random(edit @player_dice))
+  var dice = @player_dice
+  @board.change_code(:player, code else Code.random(edit dice))
+  @player_dice = dice
   :changed(:player)
 }
 

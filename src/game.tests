@@ -113,6 +113,21 @@ test "a random code says nothing about the rivals'" {
   expect boards.count(board => board.code(:player).winks[0] == board.code(:rivals).winks[0]) < 30
 }
 
+test "each move that's made rolls afresh, so random decoys and codes don't repeat" {
+  var game = new_game(7, :keen)
+  for _ in 0..2 {
+    _ = game.send_comet(:amber, [])
+    _ = game.chase(:amber)
+  }
+
+  expect game.board.sightings(:player)[0] != game.board.sightings(:player)[1]
+
+  _ = game.change_code(none)
+  first = game.board.code(:player)
+  _ = game.change_code(none)
+  expect game.board.code(:player) != first
+}
+
 test "the rivals name a code in the round that gives it away, and only once" {
   code = code_of("....", "****", "*...")
   var game = new_game(1, :dozy, code)
