@@ -42,6 +42,13 @@ spec fn points(event: Event, side: Side) -> Int {
   }
 }
 
+// No points moved but those that the news tells of.
+pub spec fn is_accounted_for(before: Match, after: Match, events: [Event]) -> Bool {
+  every side: Side {
+    after.score(side) == before.score(side) + events.sum(event => points(event, side))
+  }
+}
+
 // The code that the rivals guessed after a race, if they did.
 spec fn named_code(events: [Event]) -> Code? {
   if events.get(1) is some(:guessed(:rivals, code, _)) { code } else { none }
@@ -131,12 +138,7 @@ pub fn Game.send(edit self, signal: Signal) -> List<Event> {
   }
 
   // No points move, and the rivals take no new code, without the player being told.
-  claim if succeeds {
-    every side: Side {
-      @board.score(side) == (old @board).score(side) + result.sum(event => points(event, side))
-    }
-  }
-
+  claim if succeeds { is_accounted_for(old @board, @board, result) }
   claim if succeeds {
     result.has(:changed(:rivals)) != referee.is_same_era(old @board, @board, :rivals)
   }

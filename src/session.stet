@@ -109,6 +109,40 @@ pub fn Session.respond(edit self, line: Str) -> List<Text> uses nothing {
       and named == comet
   }
 
+  // A guess at a code that's still secret is judged and paid, once.
+  claim if old @game is some(was)
+      and not was.board.is_guessed(:rivals)
+      and commands.parse(line) returns :guess(winks)
+      and not codes.is_ambiguous(winks) {
+    is_right = winks == was.board.code(:rivals).winks
+    @game is some(now)
+      and now.board.is_guessed(:rivals) == is_right
+      and now.board.score(:player) - was.board.score(:player)
+        == if is_right { referee.guess_prize } else { -referee.guess_penalty }
+  }
+
+  // Naming a comet on the rivals' turn races them, and wins it if their signal meant that one.
+  claim if old @game is some(was)
+      and was.board.phase is :chasing(:rivals, signal)
+      and commands.parse(line) returns command
+      and command is :pick(comet) | :chase(comet) {
+    @game is some(now)
+      and now.board.sightings(:rivals).size == was.board.sightings(:rivals).size + 1
+      and (now.board.score(:player) > was.board.score(:player))
+        == (was.board.code(:rivals).comet_for(signal) == comet)
+  }
+
+  // No score changes without a move, or by more or less than its news tells.
+  claim if old @game is some(was) and play never called {
+    @game is some(now) and now.board == was.board
+  }
+
+  claim every play returned events {
+    old @game is some(was)
+      and @game is some(now)
+      and game.is_accounted_for(was.board, now.board, events)
+  }
+
   // A question, or a line that's refused, leaves no trace, even in the dice.
   claim if is_question(line) and old @game is not none { identical(self, old self) }
   claim if Session.obey failed _ { identical(self, old self) }
