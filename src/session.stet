@@ -8,6 +8,7 @@ import ./game { Event, Game, NoRoomForDecoys, Settings }
 import ./notebook
 import ./referee { Match, Refusal, Side }
 import ./report
+import ./rivals
 import ./screen
 import ./sleuth
 
@@ -150,6 +151,10 @@ pub fn Session.respond(edit self, line: Str) -> List<Text> uses nothing {
   // The reply to a move says nothing more than this, until the match is over.
   claim every play(played, _) returned events {
     @is_over or result == screen.news(events) + [""] + screen.prompt(played.board)
+  }
+
+  claim every play(played, command) returned events {
+    keeps_rivals_secrets(events, command, played.board)
   }
 
   claim every play failed problem {

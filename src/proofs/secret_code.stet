@@ -22,12 +22,25 @@ pub proof fn prompt_hides_code(one: Match, other: Match) {
   claim screen.prompt(one) == screen.prompt(other)
 }
 
-// The only secret in any event is where the rivals' wink was.
+// Any code in a move's news was typed by the player or worked out from the player's signals, and
+// any wink is the player's own. The exception is a race for the rivals' signal, which is told
+// alone.
+spec fn keeps_rivals_secrets(events: [Event], command: Command, board: Match) -> Bool {
+  every event in events {
+    match event {
+      :raced(:player, race) => board.code(:player).read(race.signal) == race.reading
+      :raced(:rivals, _) => events.size == 1
+      :changed(_) => true
+      :guessed(:player, code, _) => command == :guess(code.winks)
+      :guessed(:rivals, code, _) => rivals.guess(board.sightings(:player)) == code
+    }
+  }
+}
+
+// The news of that race leaves out where their wink was.
 pub proof fn news_hides_wink(race: referee.Race, place: flickers.Place) {
-  claim screen.tell(:raced(:rivals, race)) == screen.tell(:raced(:rivals, referee.Race {
-    ..race,
-    reading: codes.Reading { ..race.reading, place },
-  }))
+  moved = referee.Race { ..race, reading: codes.Reading { ..race.reading, place } }
+  claim screen.news([:raced(:rivals, race)]) == screen.news([:raced(:rivals, moved)])
 }
 
 proof fn study_hides_code(one: Match, other: Match, side: Side) {
