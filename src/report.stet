@@ -7,6 +7,18 @@ pub fn scores(board: Match) -> Text { "You {board.score(:player)}, Rivals {board
 
 pub fn closing(board: Match) -> List<Text> {
   claim result[1].starts_with("You {board.score(:player)}, Rivals {board.score(:rivals)}.")
+  claim if board.phase is :finished {
+    ours = board.score(:player)
+    theirs = board.score(:rivals)
+    if ours > theirs {
+      result[1].ends_with("Your planets win by {ours - theirs}!")
+    } else if ours < theirs {
+      result[1].ends_with("The rivals win by {theirs - ours}.")
+    } else {
+      result[1].ends_with("It's a draw.")
+    }
+  }
+
   claim result[2..] == codes_of(board, :player) + codes_of(board, :rivals)
 
   outcome(board) + codes_of(board, :player) + codes_of(board, :rivals)

@@ -166,6 +166,19 @@ pub fn Session.respond(edit self, line: Str) -> List<Text> uses nothing {
     commands.parse(line) returns :quit or (board.phase is :finished and board.is_guessed(:rivals))
   }
 
+  // Quitting ends the match, and so does a move that leaves nothing to play for.
+  claim if commands.parse(line) returns :quit { @is_over }
+  claim every play(played, _) returned _ {
+    if played.board.phase is :finished and played.board.is_guessed(:rivals) { @is_over }
+  }
+
+  // The reply that ends a match has its report, just before the two lines about the seed.
+  claim if @is_over and not old @is_over and @game is some(ended) {
+    closing = report.closing(ended.board)
+    end = result.size - 2
+    end >= closing.size and result[end - closing.size..end] == closing
+  }
+
   claim if report.closing called { @is_over }
   claim if @is_over and not old @is_over {
     commands.parse(line) returns :quit
