@@ -38,9 +38,17 @@ spec fn spell_code(words: [Str], winks: [Wink; 3]) -> Bool {
   words.size == 3 and every at in 0..3 { flickers.spells(words[at], winks[at]) }
 }
 
+// The words are these decoys, with none left out.
+spec fn spell_decoys(words: [Str], decoys: [List<Flicker>]) -> Bool {
+  words.size == decoys.size and every at, decoy in decoys { flickers.spells(words[at], decoy) }
+}
+
 fn parse_words(words: [Str]) -> Command {
+  spec sending = if words.first() == "send" { words[1..] } else { words }
   claim if succeeds {
     match result {
+      :send(signal) => flickers.spells(sending.join(""), signal)
+      :bury(_, decoys) => spell_decoys(sending[1..], decoys)
       :agree(:typed(winks)) => spell_code(words, winks)
       :change(:typed(winks)) => words[0] == "change" and spell_code(words[1..], winks)
       :change(:random) => words == ["change", "random"]
