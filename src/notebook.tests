@@ -1,3 +1,5 @@
+import random
+import ./decoys
 import ./samples { code_of, signal_of }
 
 fn seen(word: Str, claimed: Comet) -> Sighting { Sighting { signal: signal_of(word), claimed } }
@@ -26,6 +28,39 @@ test "the suspects are listed by comet" {
 test "the last few codes are listed whole" {
   sightings = [seen("..........", :amber), seen("**********", :beryl), seen("*.........", :coral)]
   expect suspects(sightings) == ["Only one code fits (Amber, Beryl, Coral):", "  ....  ****  *..."]
+}
+
+// The codes that a page of suspects leaves the player to choose from.
+fn is_offered(code: Code, page: [Text]) -> Bool {
+  if page[0].starts_with("Only") { return page.has("  {show_code(code)}") }
+
+  var offered = Map<Text, List<Text>>(), title = ""
+  for line in page[1..] {
+    for word in line.words() {
+      if Comet.all.any(comet => comet.title == word) {
+        title = word
+      } else {
+        offered.get_or_insert(title, []).push(word)
+      }
+    }
+  }
+
+  Comet.all.all(comet => {
+    winks = offered.get(comet.title) else panic("every comet has a row")
+    winks == ["any"] or winks.has(show(code.wink(comet)))
+  })
+}
+
+test "no code that fits is left off the page, as the signals pile up" (code: Code, seed: Int) {
+  var dice = random.new(seed), sightings = List<Sighting>()
+  for round in 0..12 {
+    claimed = Comet.all[round % 3]
+    sightings.push(Sighting { signal: decoys.bury(code, claimed, edit dice), claimed })
+
+    page = suspects(sightings)
+    expect is_offered(code, page)
+    expect Suspects(sightings).codes.all(suspect => is_offered(suspect, page))
+  }
 }
 
 test "a trial shows where a supposed code goes wrong" {
