@@ -10,8 +10,8 @@ import ./sleuth { Sighting, Suspects }
 // whims: the percentage of chases that ignore the evidence, until it's overwhelming.
 // focus: how strongly the other chases favor the likeliest comet.
 // drafts: how many signals are tried for each comet, in search of a misleading one.
-// caution: how many times a comet's worth they feel its loss. It's really 2, as the player gains
-// it. patience: how many comets they'll lose in a row before they change their code.
+// caution: how many times a comet's worth they feel its loss. (It's really 2: the player gains it.)
+// patience: how many comets they'll lose in a row before they change their code.
 pub table Level | whims: Int | focus: Int | drafts: Int | caution: Int | patience: Int {
   dozy          | 65         | 1          | 1           | 0            | 6
   keen          | 35         | 1          | 1           | 1            | 4
