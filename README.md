@@ -43,7 +43,7 @@ Each proof is about the calls that return, so none of them rules out a crash.
 - The code that you type, at the start or in a change, is the one that your partner then reads by.
   No line but a change alters it.
 - A code is refused exactly when two comets share a wink. With any other, naming a comet on your
-  turn sends your partner there. If you ask for decoys and a signal is sent, they're in it.
+  turn sends your partner there. If you ask for decoys and a signal is sent, they're all in it.
 
 **Secrets**
 - The rivals' chase and guess are worked out from your signals, your partner's claims, their level
@@ -54,7 +54,8 @@ Each proof is about the calls that return, so none of them rules out a crash.
   are the same whichever code it is, among those that fit their signals. The reply to a move is just
   its news and the next prompt, and the news has neither their code nor where their wink was.
 - No line brings the closing report, which reveals the codes, unless you quit, or the races are over
-  and you've guessed their code.
+  and you've guessed their code. Quitting always ends the match, and so does the move that leaves
+  nothing to play for. The reply that ends it has the report.
 
 **Points and rounds**
 - A team's code changes only when it pays the price of a change, exactly. That's the price in the
@@ -63,32 +64,38 @@ Each proof is about the calls that return, so none of them rules out a crash.
   senders. Both teams get the same three worths in a round.
 - A guess is right exactly when it names the code, and pays or costs the set amount. The round of a
   right guess is recorded, and never changed.
+- A code that you name while theirs is still secret is judged and paid for once, unless it's
+  ambiguous. Naming a comet on their turn races them, and you score exactly when it's the one that
+  they signaled. No score changes but by the points of the events in the news.
 - A round is one race for each team's signal, and a match that's finished has had all its rounds. A
   guess or a change leaves the round, the turn and any signal on its way as they were.
 - A question, or a line that's refused, changes no score, code or turn, and no later roll of the
   dice. The rivals never make a move that the referee refuses.
 - The closing report has both scores, and a row for each code, with the recorded round if it was
-  guessed.
+  guessed. If every round was played, it names the team with the higher score, or a draw.
 
 **The notebook**
 - The codes that the notebook works out from some signals are exactly those that fit them, each
   listed once, and a team's real code always fits its own. That `study` gives it the right team's
-  signals is only tested.
+  signals is only tested. It's given only the signals that have been claimed.
 
 ### Where the proofs stop
-- They begin once a line is split into words and recognized as a command. The words of a code are
-  proved to spell its winks, but that each command is recognized is only tested.
+- They begin once a line is split into words and recognized as a command. The words of a code, a
+  signal or its decoys are proved to spell its flickers, but that each command is recognized is only
+  tested.
 - They end at the lines of a reply. That main.stet prints those and nothing else is only tested, and
-  so is how a code, or the notebook's list and count of codes, is written out.
+  so is how a code, the comets' worths, or the notebook's list and count of codes, is written out.
 - The rivals' blindness is proved a move at a time, for each kind of move that there is today
   (src/proofs/blind_rivals.stet).
-- The dice are ordinary random numbers, so whoever knows the seed can work out the rivals' code.
+- The dice are ordinary random numbers, so whoever knows the seed can work out the rivals' code. A
+  program can find the seed from the worths in the prompts (see NOTES.md).
 
 ## What's only tested
 Every code that can be typed is tried, at the start and as a change. Whole matches are audited from
 their printed text alone: the scores, the "codes fit" counts, the verdicts of `try`, and the codes
-and moments in the closing report. The rest of the wording is tested by examples. So is it that
-decoys which fit are accepted, that your random code is unrelated to the rivals', and how well each
+and moments in the closing report. On generated signals, the notebook's page offers every code that
+fits. The rest of the wording is tested by examples. So is it that decoys which fit are accepted,
+that a seed repeats a match, that your random code is unrelated to the rivals', and how well each
 level plays.
 
 That a random code has three different winks, and that the rivals find a comet to chase and a signal
