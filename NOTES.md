@@ -8,6 +8,20 @@
   other team then sets the older signals aside. The new code stays secret.
 - **When is a code "guessed"?** When the other team names all three of its winks. Getting to a comet
   first doesn't count.
+- **Should the rivals' code be safe from a player with a program?** It isn't. A seed that the game
+  picks is below a billion, and a search for it from five rounds of the comets' worths took 22
+  seconds. The seed gives the rivals' code. A 64-bit seed would stop that search, at the cost of a
+  longer number to type for a replay.
+- **Should `study` and `try` use the signal that's on its way?** They use only signals that have
+  been claimed. So on the rivals' turn they can offer a code that has no wink in the new signal, and
+  so can't be theirs. They could rule those out for the player.
+- **May the rivals use the verdict on their own guess?** The spec says "flickers and claims alone",
+  so they use it only to stop guessing a code that they've got right. After a lucky guess the player
+  is told "The rivals know your code!", and yet they can chase the wrong comet. They could instead
+  chase by the code that they named.
+- **Should a change that can't help be refused?** A change always costs its price, even to the same
+  winks, or in the last round after the player's last signal. With the same winks, the code counts
+  as fresh: the rivals forget it, and can win its prize again. Both could be refused for free.
 
 ## Rules that must always hold
 1. My partner flies to the comet whose wink comes first in my signal, by the code that we agreed.
@@ -17,8 +31,8 @@
 5. A comet's points go to one team, once. A move that's refused costs nothing.
 6. My notebook never rules out the rivals' real code.
 7. The closing report shows the scores, every code, and the true moment that each was guessed.
-8. Until I guess the rivals' code or the match ends, I'm told nothing of it but their flickers, their
-   claims, and whether my guesses are right.
+8. Until I guess the rivals' code or the match ends, I'm told nothing of it but their flickers,
+   their claims, and whether my guesses are right. (But see the question about the seed, above.)
 
 ## Other rules
 - Comets are worth 1 to 6. Both teams get the same three worths in a round, dealt to the comets
@@ -26,14 +40,13 @@
 - The partner's claim is public even when the other team got there first. Where the wink was isn't.
 - A signal with no wink in it isn't sent, and the player tries again for free.
 - Scores can go below zero, so a change is never cheaper than announced, or refused for its price.
-- Changing to the same winks costs as much as any change, and also clears the record.
 - The player may change the code on either team's turn, but not after the last race.
 - The player may guess at any time and as often as they like, even after the last race. Each code
   pays its prize once. After the last race, the match ends at once if their code is guessed.
 - A guess or a trial of an ambiguous code is refused for free.
 - The rivals guess once a round, when at most two codes fit, and pay for a wrong guess as the player
-  does. They only use the verdict to stop guessing a code that they've got right, so after a lucky
-  guess they can still chase the wrong comet.
+  does.
 - The rivals change their code when it's guessed, or after losing 6 (dozy), 4 (keen) or 3
   (ruthless) comets in a row, if they have at least three signals left.
+- The report's "after N signals" counts those that had been claimed, and not one still on its way.
 - The end of the input acts as `quit`. A match that's left early has its report, but no winner.
