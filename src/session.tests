@@ -138,3 +138,52 @@ test "a comet is paid the worth that the prompt gave it" (seed: Int, comet: code
     else panic("the prompt lists each comet")
   expect talk.respond(comet.name)[2].ends_with(" gain {row.last_bytes(1)}.")
 }
+
+// Makes one move for each word, and returns the last reply.
+fn Session.say_each(edit self, moves: Str) -> Text {
+  var reply = ""
+  for move in moves.words() { reply = @say(move) }
+
+  reply
+}
+
+// Three codes explain the rivals' claims, but one of them has no wink in their new signal.
+fn narrowed_by_new_signal() -> Session {
+  var talk = new_session(3, 12, :dozy)
+  _ = talk.say(".*.. *.*. *..*")
+  expect talk.say_each("a c c c c b a b b c a a c a c").contains("Their sun flickers  *..***....")
+  talk
+}
+
+test "study doesn't list a code that has no wink in the signal on its way" {
+  var talk = narrowed_by_new_signal()
+  expect talk.respond("study").last_items(4) == [
+    "Only 2 codes fit (Amber, Beryl, Coral):",
+    "  ....  *.**  .*..",
+    "  .***  *.**  .*..",
+    "Their sun flickers  *..***....",
+  ]
+}
+
+test "try rules out a code that has no wink in the signal on its way" {
+  var talk = narrowed_by_new_signal()
+  expect talk.respond("try **** *.** .*..").last_items(2)
+    == ["   *..***....   has no wink (the new signal)", "That can't be their code."]
+  expect talk.respond("try .*** *.** .*..").last() == "That code fits every claim so far."
+}
+
+test "quitting under a signal of the rivals' reports the count that study gives" {
+  var talk = narrowed_by_new_signal()
+  rows = talk.respond("quit").filter(line => line.starts_with("  from round"))
+  expect rows[0].ends_with("never guessed (20 codes still fit)")
+  expect rows[rows.size - 1].ends_with("never guessed (2 codes still fit)")
+}
+
+test "the rivals' first signal rules out codes before it's claimed" {
+  var talk = new_session(7, 1)
+  _ = talk.say("**.* *..* .*.*")
+  expect talk.say("a").contains("Their sun flickers  .*..*****.")
+  expect talk.say("study").contains("\n2,640 codes fit.")
+  expect talk.say("study mine").contains("\n952 codes fit.")
+  expect talk.respond("try .... ...* ..*.").last() == "That can't be their code."
+}
