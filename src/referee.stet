@@ -165,6 +165,19 @@ pub fn Match.signal_from(self, side: Side) -> Signal? {
   if @phase is :chasing(sender, signal) and sender == side { signal } else { none }
 }
 
+// For all that anyone has seen, the team could have this code: it explains every claim since the
+// team's last change, and has a wink in any signal of theirs that's on its way.
+pub spec fn could_have(board: Match, side: Side, code: Code) -> Bool {
+  sleuth.explains(code, board.team(side).era.sightings)
+    and if board.phase is :chasing(sender, signal) and sender == side {
+      any comet: Comet, place: flickers.Place { codes.shows(code, signal, comet, place) }
+    }
+}
+
+pub proof fn real_code_is_never_ruled_out(board: Match, side: Side) {
+  claim could_have(board, side, board.code(side))
+}
+
 // What each comet is worth in this round, if this team signals it.
 pub fn Match.worths(self, side: Side) -> [Worth; 3] { sky.worths(@seed, @round)[Int(side)] }
 

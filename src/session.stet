@@ -247,6 +247,27 @@ fn code_for(choice: CodeChoice) -> Code? {
 
 // Answers a command that makes no move.
 fn consult(board: Match, command: Command) -> List<Text>? {
+  // `study` works from just the codes that the team could have.
+  claim if command is :study(side) {
+    sleuth.Suspects.new called and every sleuth.Suspects.new returned found {
+      every code: Code {
+        found.codes.has(code) == referee.could_have(board, side, code)
+      }
+    }
+  }
+
+  // `try` passes just those that the rivals could have.
+  claim if command is :try_out(winks) and Code(winks) returns code {
+    succeeds
+      and result is some(lines)
+      and lines.last()
+        == if referee.could_have(board, :rivals, code) {
+          "That code fits every claim so far."
+        } else {
+          "That can't be their code."
+        }
+  }
+
   match command {
     :study(side) => study(board, side)
     :try_out(winks) =>

@@ -36,6 +36,7 @@ data CodeTale {
   first_round: Int,
   typed: List<Text> = [],           // The winks, if the player chose them.
   claims: List<(Text, Text)> = [],  // Each is a signal and a comet's title.
+  on_its_way: Text? = none,         // A signal that's been shown, and not yet claimed.
   fate: Text = "never guessed",
 }
 
@@ -50,28 +51,34 @@ fn comet_after(line: Str, phrase: Str) -> Text? {
 }
 
 // Searches the printed signal for each wink.
-fn fits(winks: [Text], claims: [(Text, Text)]) -> Bool {
-  claims.all(((signal, claimed)) => {
+fn fits(winks: [Text], tale: CodeTale) -> Bool {
+  if tale.on_its_way is some(sent) and not winks.any(wink => sent.contains(wink)) { return false }
+
+  tale.claims.all(((signal, claimed)) => {
     first = Comet.all.min_by(comet => signal.find_bytes(winks[Int(comet)]) else 99)
       else panic("there are comets")
     signal.contains(winks[Int(first)]) and first.title == claimed
   })
 }
 
-// Counts the codes that fit, by where each of the 16 patterns first turns up in each signal.
-fn count_fitting(claims: [(Text, Text)]) -> Int {
+// Lists the codes that fit, by where each of the 16 patterns first turns up in each signal.
+fn fitting_codes(tale: CodeTale) -> List<List<Text>> {
   patterns = List.filled_by(16, number => number.to_radix(2, 4).replace("1", "*").replace("0", "."))
-  clues = claims.map(
+  clues = tale.claims.map(
     ((signal, claimed)) => (
       patterns.map(pattern => signal.find_bytes(pattern) else 99),
       Comet.all.find_where(comet => comet.title == claimed) else panic("not a comet"),
     )
   )
 
-  var count = 0
+  var found = List<List<Text>>()
   for number in 0..16 * 16 * 16 {
     code = [number / 256, number / 16 % 16, number % 16]
     if code[0] == code[1] or code[0] == code[2] or code[1] == code[2] { continue }
+    if tale.on_its_way is some(sent) and not code.any(at => sent.contains(patterns[at])) {
+      continue
+    }
+
     if clues.all(((starts, claimed)) => {
       start = starts[code[claimed]]
       start < 99
@@ -79,11 +86,41 @@ fn count_fitting(claims: [(Text, Text)]) -> Int {
         and starts[code[1]] >= start
         and starts[code[2]] >= start
     }) {
-      count += 1
+      found.push(code.map(at => patterns[at]))
     }
   }
 
-  count
+  found
+}
+
+// Checks the rows under a count of codes, which list either the codes or each comet's winks.
+fn audit_page(heading: Str, rows: [Str], fitting: [List<Text>]) {
+  expect heading.starts_with("Only") == (fitting.size <= 4)
+  if heading.starts_with("Only") {
+    expect rows.map(row => winks_in(row)).sorted() == fitting.sorted()
+    return
+  }
+
+  page = rows.join(" ")
+  words = page.words().list()
+  lists = words.split_where(word => Comet.all.any(comet => comet.title == word)).list()
+  for comet in Comet.all {
+    var codes_with = Map<Text, Int>()
+    for winks in fitting { codes_with.increment(winks[Int(comet)]) }
+
+    listed = lists[Int(comet) + 1]
+    if codes_with.size == 16 {
+      expect listed == ["any"]
+    } else {
+      expect listed.sorted().join(" ") == codes_with.keys().sorted().join(" ")
+      expect listed.map(wink => -(codes_with.get(wink) else panic("no code has it"))).is_sorted()
+    }
+  }
+}
+
+// The indented lines at the start of these.
+fn leading_rows(lines: [Str]) -> [Str] {
+  lines[..lines.find_where(line => not line.starts_with("  ")) else lines.size]
 }
 
 // The number of codes that a line says still fit, if it gives one.
@@ -99,10 +136,14 @@ fn winks_in(line: Str) -> List<Text> {
   line.words().list().filter(word => word[0] is '*' | '.').map(word => "{word}")
 }
 
-fn Tale.claims(self) -> [(Text, Text)] { @codes[@codes.size - 1].claims }
+fn Tale.present_code(self) -> read CodeTale { @codes[@codes.size - 1] }
 
-fn Tale.note_claim(edit self, signal: Str, comet: Str) {
-  @codes[@codes.size - 1].claims.push((signal, comet))
+fn Tale.note_signal(edit self, signal: Str) { @codes[@codes.size - 1].on_its_way = signal }
+
+fn Tale.note_claim(edit self, comet: Str) {
+  edit code = @codes[@codes.size - 1]
+  signal = code.on_its_way.take() else panic("a claim follows a signal")
+  code.claims.push((signal, comet))
 }
 
 fn Tale.note_guessed(edit self, round: Int) {
@@ -111,8 +152,8 @@ fn Tale.note_guessed(edit self, round: Int) {
 }
 
 fn follow(lines: [Str]) -> (Tale, Tale) {
-  var ours = Tale {}, theirs = Tale {}, round = 1, signal = "", typed = ""
-  for line in lines {
+  var ours = Tale {}, theirs = Tale {}, round = 1, typed = ""
+  for at, line in lines {
     if line.starts_with("> ") {
       typed = line
       continue
@@ -133,18 +174,21 @@ fn follow(lines: [Str]) -> (Tale, Tale) {
 
     // The notebook's answers are what anyone could work out from the lines above them.
     if count_in(line) is some(count) and not line.starts_with("  from round") {
-      expect count
-        == count_fitting(if typed == "> study" { theirs.claims() } else { ours.claims() })
+      fitting =
+        fitting_codes(if typed == "> study" { theirs.present_code() } else { ours.present_code() })
+      expect count == fitting.size
+      if typed.starts_with("> study") { audit_page(line, leading_rows(lines[at + 1..]), fitting) }
     }
 
     if line.starts_with("That code fits") or line.starts_with("That can't be") {
-      expect line.starts_with("That code fits") == fits(winks_in(typed), theirs.claims())
+      expect line.starts_with("That code fits") == fits(winks_in(typed), theirs.present_code())
     }
 
-    if line.contains("sun flickers") { signal = line.last_bytes(10) }
-    if comet_after(line, "sets off for ") is some(comet) { ours.note_claim(signal, comet) }
+    if line.starts_with("Your sun flickers") { ours.note_signal(line.last_bytes(10)) }
+    if line.starts_with("Their sun flickers") { theirs.note_signal(line.last_bytes(10)) }
+    if comet_after(line, "sets off for ") is some(comet) { ours.note_claim(comet) }
     if (comet_after(line, "They fly to ") else comet_after(line, "they claim ")) is some(comet) {
-      theirs.note_claim(signal, comet)
+      theirs.note_claim(comet)
     }
 
     if line.starts_with("You pay") {
@@ -168,9 +212,9 @@ fn audit(code: CodeTale, row: Str) {
   expect row.contains(code.fate)
 
   winks: List<Text> = [amber, beryl, coral]
-  expect fits(winks, code.claims)
+  expect fits(winks, code)
   if not code.typed.is_empty() { expect winks == code.typed }
-  if code.fate == "never guessed" { expect count_in(row) == count_fitting(code.claims) }
+  if code.fate == "never guessed" { expect count_in(row) == fitting_codes(code).size }
 }
 
 fn line_for(extra: Extra, talk: Session) -> Text {
@@ -247,4 +291,25 @@ test "and for one in which the player studies until the rivals' code is plain" {
   text = audit_match(seed, :dozy, 30, none, turns)
   expect text.contains(last_answer)
   expect not text.contains("That can't be their code")
+}
+
+test "and for one in which the player asks about new signals, and quits under one" (
+  seed: Int,
+  level: Level,
+  supposed: Code,
+  studies: FewRounds,
+) {
+  set_time_limit(120s)
+
+  // The odd turns are the rivals'.
+  turns = List.filled_by(4 * studies - 1, at => Turn {
+    extra: match at % 4 {
+      1 => :study
+      3 => :trial(supposed)
+      else => :nothing
+    },
+    comet: Comet.all[at % 3],
+  })
+
+  expect audit_match(seed, level, 12, none, turns).contains("(or study)\n> done")
 }
