@@ -12,9 +12,6 @@
   picks is below a billion, and a search for it from five rounds of the comets' worths took 22
   seconds. The seed gives the rivals' code. A 64-bit seed would stop that search, at the cost of a
   longer number to type for a replay.
-- **Should `study` and `try` use the signal that's on its way?** They use only signals that have
-  been claimed. So on the rivals' turn they can offer a code that has no wink in the new signal, and
-  so can't be theirs. They could rule those out for the player.
 - **May the rivals use the verdict on their own guess?** The spec says "flickers and claims alone",
   so they use it only to stop guessing a code that they've got right. After a lucky guess the player
   is told "The rivals know your code!", and yet they can chase the wrong comet. They could instead
@@ -29,10 +26,12 @@
 3. The rivals work from my flickers and my partner's claims alone. They never see my code.
 4. Changing a code costs the announced points every time, and a code changes in no other way.
 5. A comet's points go to one team, once. A move that's refused costs nothing.
-6. My notebook never rules out the rivals' real code.
+6. My notebook counts a code exactly when it explains every claim since the rivals' last change and
+   has a wink in any signal of theirs that's on its way. So it never rules out their real code.
 7. The closing report shows the scores, every code, and the true moment that each was guessed.
 8. Until I guess the rivals' code or the match ends, I'm told nothing of it but their flickers,
    their claims, and whether my guesses are right. (But see the question about the seed, above.)
+9. The notebook tells me nothing that I couldn't work out from what's public.
 
 ## Other rules
 - Comets are worth 1 to 6. Both teams get the same three worths in a round, dealt to the comets
@@ -49,4 +48,7 @@
 - The rivals change their code when it's guessed, or after losing 6 (dozy), 4 (keen) or 3
   (ruthless) comets in a row, if they have at least three signals left.
 - The report's "after N signals" counts those that had been claimed, and not one still on its way.
+- The report's "codes still fit" for a team's present code is the count that `study` or `study mine`
+  gives, so it does go by a signal that's on its way.
+- `study` says "any" for a comet while all 16 winks are possible, even if some are likelier.
 - The end of the input acts as `quit`. A match that's left early has its report, but no winner.

@@ -75,9 +75,12 @@ Each proof is about the calls that return, so none of them rules out a crash.
   guessed. If every round was played, it names the team with the higher score, or a draw.
 
 **The notebook**
-- The codes that the notebook works out from some signals are exactly those that fit them, each
-  listed once, and a team's real code always fits its own. That `study` gives it the right team's
-  signals is only tested. It's given only the signals that have been claimed.
+- A code *fits* a team if it explains every claim since that team's last change, and has a wink in
+  any signal of theirs that's on its way. A team's real code always fits.
+- `study` works from exactly the codes that fit the rivals, each counted once, and `study mine` from
+  those that fit you.
+- `try` ends with "That code fits every claim so far." for a code that fits the rivals, and with
+  "That can't be their code." for any other that isn't ambiguous.
 
 ### Where the proofs stop
 - They begin once a line is split into words and recognized as a command. The words of a code, a
@@ -92,11 +95,13 @@ Each proof is about the calls that return, so none of them rules out a crash.
 
 ## What's only tested
 Every code that can be typed is tried, at the start and as a change. Whole matches are audited from
-their printed text alone: the scores, the "codes fit" counts, the verdicts of `try`, and the codes
-and moments in the closing report. On generated signals, the notebook's page offers every code that
-fits. The rest of the wording is tested by examples. So is it that decoys which fit are accepted,
-that a seed repeats a match, that your random code is unrelated to the rivals', and how well each
-level plays.
+their printed text alone: the scores, the "codes fit" counts, the codes and winks that `study` lists
+and the winks' order, the verdicts of `try`, and the codes, counts and moments in the closing
+report. On generated signals, the notebook's page offers every code that fits.
+
+The rest of the wording is tested by examples. So is it that decoys which fit are accepted, that a
+seed repeats a match, that your random code is unrelated to the rivals', and how well each level
+plays.
 
 That a random code has three different winks, and that the rivals find a comet to chase and a signal
 to send, is checked at run time.

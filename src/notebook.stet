@@ -1,4 +1,4 @@
-// The player's aids to code breaking. They're made from sightings, so they can't leak a code.
+// The player's aids to code breaking. They're made from what's public, so they can't leak a code.
 import ./codes { Code, Comet, Reading }
 import ./flickers { Signal, all_winks, show, wink_size }
 import ./sleuth { Sighting, Suspects }
@@ -26,8 +26,8 @@ pub fn signals(sightings: [Sighting]) -> List<Text> {
   })
 }
 
-pub fn suspects(sightings: [Sighting]) -> List<Text> {
-  found = Suspects(sightings)
+pub fn suspects(sightings: [Sighting], on_its_way: Signal?) -> List<Text> {
+  found = Suspects(sightings, on_its_way)
   if found.codes.size <= few_codes {
     heading = if found.codes.size == 1 { "one code fits" } else { "{found.codes.size} codes fit" }
     return ["Only {heading} (Amber, Beryl, Coral):"]
@@ -63,7 +63,7 @@ pub fn trial(code: Code, sightings: [Sighting], on_its_way: Signal?) -> List<Tex
   if on_its_way is some(signal) { lines.push("  {describe(code, signal)} (the new signal)") }
 
   lines.push(
-    if sleuth.explains(code, sightings) {
+    if sleuth.fits(code, sightings, on_its_way) {
       "That code fits every claim so far."
     } else {
       "That can't be their code."

@@ -1,4 +1,5 @@
 // What's revealed when a match ends: the scores, every code, and when each was guessed.
+import ./flickers { Signal }
 import ./notebook
 import ./referee { Era, Match, Side }
 import ./sleuth { Suspects }
@@ -43,24 +44,25 @@ fn codes_of(board: Match, side: Side) -> List<Text> {
   // Below the heading is a row for each code that the team has had, the oldest first.
   spec past = board.team(side).past_eras
   claim result.size == past.size + 3
-  claim every at, era in past { result[at + 2] == era_row(era) }
-  claim result.last() == era_row(board.team(side).era)
+  claim every at, era in past { result[at + 2] == era_row(era, none) }
+  claim result.last() == era_row(board.team(side).era, board.signal_from(side))
 
   team = board.team(side)
   owner = if side == :player { "Your code" } else { "The rivals' code" }
-  eras = team.past_eras + [team.era]
-  ["", row(owner, "Amber Beryl Coral")] + eras.map(era => era_row(era))
+  ["", row(owner, "Amber Beryl Coral")]
+    + team.past_eras.map(era => era_row(era, none))
+    + [era_row(team.era, board.signal_from(side))]
 }
 
-fn era_row(era: Era) -> Text {
-  claim result.ends_with("{notebook.show_code(era.code)}   {fate(era)}")
+fn era_row(era: Era, on_its_way: Signal?) -> Text {
+  claim result.ends_with("{notebook.show_code(era.code)}   {fate(era, on_its_way)}")
 
-  row("  from round {era.first_round}", "{notebook.show_code(era.code)}   {fate(era)}")
+  row("  from round {era.first_round}", "{notebook.show_code(era.code)}   {fate(era, on_its_way)}")
 }
 
 fn row(label: Str, rest: Str) -> Text { "{label.pad_end(17)} {rest}" }
 
-fn fate(era: Era) -> Text {
+fn fate(era: Era, on_its_way: Signal?) -> Text {
   claim if era.guessed is some(guessed) {
     result.starts_with("guessed in round {guessed.round}, after ")
   } else {
@@ -71,7 +73,7 @@ fn fate(era: Era) -> Text {
     return "guessed in round {guessed.round}, after {guessed.signals_seen.with_noun("signal", "signals")}"
   }
 
-  match Suspects(era.sightings).codes.size {
+  match Suspects(era.sightings, on_its_way).codes.size {
     1 => "never guessed, though only it fit"
     count => "never guessed ({count.with_commas()} codes still fit)"
   }

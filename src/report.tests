@@ -33,6 +33,20 @@ test "the report has every code, and the moment that each was guessed" {
   ]
 }
 
+test "a signal on its way only counts against the code that sent it" {
+  var board = new_match(2)
+  play_round(edit board, :beryl, :coral)
+  board.change_code(:rivals, code_of("**..", "*.*.", "...."))
+  board.signal(:player, signal_of("..**.*...."))
+  _ = board.chase(:rivals, :beryl)
+  before = closing(board)
+
+  board.signal(:rivals, signal_of(".........."))
+  expect closing(board)
+    == before[..before.size - 1]
+      + ["  from round 2    **..  *.*.  ....   never guessed (630 codes still fit)"]
+}
+
 test "the rivals can win, and a match can be drawn" {
   var board = new_match(1)
   play_round(edit board, :beryl, :amber)
