@@ -187,3 +187,36 @@ test "the rivals' first signal rules out codes before it's claimed" {
   expect talk.say("study mine").contains("\n952 codes fit.")
   expect talk.respond("try .... ...* ..*.").last() == "That can't be their code."
 }
+
+test "once the player's last signal is sent, a change is refused for free" {
+  var talk = new_session(7, 1)
+  for line in ["**.* *..* .*.*", "a"] { _ = talk.say(line) }
+
+  for line in ["change random", "change **** .... *.*."] {
+    expect talk.say(line) == "There are no more signals to send, so your code stays."
+  }
+
+  expect talk.respond("quit")[1..6] == [
+    "You 4, Rivals 0.",
+    "",
+    "Your code         Amber Beryl Coral",
+    "  from round 1    **.*  *..*  .*.*   never guessed (952 codes still fit)",
+    "",
+  ]
+}
+
+test "a change just before the last signal is accepted" {
+  var talk = new_session(7, 1)
+  _ = talk.say("**.* *..* .*.*")
+  expect talk.say("change **** .... *.*.").contains("=== Round 1 of 1 ===  You -5, Rivals 0\n")
+}
+
+test "so is one on the rivals' turn before it, and the same winks count as a new code" {
+  var talk = new_session(7, 2)
+  for line in ["**.* *..* .*.*", "a"] { _ = talk.say(line) }
+
+  expect talk.say("change **.* *..* .*.*").starts_with("You pay 5 points")
+  prompt = talk.say("a")
+  expect prompt.contains("=== Round 2 of 2 ===  You -1, Rivals 4\n")
+  expect prompt.contains("Your code is fresh.")
+}
