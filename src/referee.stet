@@ -90,6 +90,13 @@ pub type Match {
     }
   }
 
+  // No team is sold a code that it will never get to use.
+  claim every method {
+    every side: Side {
+      is_same_era(old self, self, side) or has_signal_to_send(self, side)
+    }
+  }
+
   // A code that was guessed stays guessed, at that same moment.
   claim every method {
     every side: Side {
@@ -100,6 +107,12 @@ pub type Match {
 
 spec fn signals_claimed(team: Team) -> Int {
   team.past_eras.sum(era => era.sightings.size) + team.era.sightings.size
+}
+
+// A team sends one signal for each round, and this one hasn't sent them all.
+pub spec fn has_signal_to_send(board: Match, side: Side) -> Bool {
+  on_its_way = if board.phase is :chasing(sender, _) and sender == side { 1 } else { 0 }
+  signals_claimed(board.teams[Int(side)]) + on_its_way < board.rounds
 }
 
 spec fn has_possible_dates(era: Era, last_round: Int) -> Bool {
