@@ -16,15 +16,13 @@
   so they use it only to stop guessing a code that they've got right. After a lucky guess the player
   is told "The rivals know your code!", and yet they can chase the wrong comet. They could instead
   chase by the code that they named.
-- **Should a change that can't help be refused?** A change always costs its price, even to the same
-  winks, or in the last round after the player's last signal. With the same winks, the code counts
-  as fresh: the rivals forget it, and can win its prize again. Both could be refused for free.
 
 ## Rules that must always hold
 1. My partner flies to the comet whose wink comes first in my signal, by the code that we agreed.
 2. A code that could mean two things is refused, and any other code lets me signal every comet.
 3. The rivals work from my flickers and my partner's claims alone. They never see my code.
-4. Changing a code costs the announced points every time, and a code changes in no other way.
+4. A change either costs the announced points, or is refused and leaves everything as it was. A code
+   changes in no other way.
 5. A comet's points go to one team, once. A move that's refused costs nothing.
 6. My notebook counts a code exactly when it explains every claim since the rivals' last change and
    has a wink in any signal of theirs that's on its way. So it never rules out their real code.
@@ -39,7 +37,9 @@
 - The partner's claim is public even when the other team got there first. Where the wink was isn't.
 - A signal with no wink in it isn't sent, and the player tries again for free.
 - Scores can go below zero, so a change is never cheaper than announced, or refused for its price.
-- The player may change the code on either team's turn, but not after the last race.
+- The player may change the code on either team's turn, until their last signal is sent.
+- A change to the same winks is a fair bluff, since the rivals can't tell. It costs 5 and counts as
+  a new code: the rivals set the older signals aside, and can win its prize again.
 - The player may guess at any time and as often as they like, even after the last race. Each code
   pays its prize once. After the last race, the match ends at once if their code is guessed.
 - A guess or a trial of an ambiguous code is refused for free.

@@ -28,7 +28,7 @@ or `random`. Then:
 | `study`, `study mine` | see a team's signals, and the winks that still fit them |
 | `try **** .... *.*.` | read the rivals' signals by a supposed code, for free |
 | `guess **** .... *.*.` | name their code, for +6 points if it's right and -2 if not |
-| `change **** .... *.*.`, `change random` | take a new code, for 5 points |
+| `change **** .... *.*.`, `change random` | take a new code, for 5 points, if you still have a signal to send |
 | `look`, `help`, `quit` | see the prompt again, list the commands, or end the match |
 
 Your other winks make good decoys, as long as they come after the real one. Once the rivals are on
@@ -60,6 +60,8 @@ Each proof is about the calls that return, so none of them rules out a crash.
 **Points and rounds**
 - A team's code changes only when it pays the price of a change, exactly. That's the price in the
   prompt for your signal, in the help, and in the news of the change.
+- No team is sold a code after its last signal. Your change is refused exactly when you've sent
+  yours or the code is ambiguous, and then it leaves everything as it was.
 - A race pays the comet's worth to one team: the chasers if they picked it, and otherwise the
   senders. Both teams get the same three worths in a round.
 - A guess is right exactly when it names the code, and pays or costs the set amount. The round of a

@@ -180,7 +180,9 @@ pub fn Game.chase(edit self, comet: Comet) -> Event {
 }
 
 pub fn Game.change_code(edit self, code: Code?) -> Event {
-  claim fails == ((old @board).phase is :finished | :chasing(:player, _))
+  claim fails
+    == (not referee.has_signal_to_send(old @board, :player)
+      or (old @board).phase is :chasing(:player, _))
   claim if fails { identical(self, old self) }
   claim if succeeds {
     result == :changed(:player) and referee.paid_for_change(old @board, @board, :player)

@@ -22,7 +22,7 @@ pub type Rounds = Int where it >= 1, "must be at least 1"
 // A round is the player's signal and the rivals' chase, and then the other way around.
 pub type Phase = signaling(sender: Side) | chasing(sender: Side, signal: Signal) | finished
 
-pub type Refusal = out_of_turn | no_wink | signal_on_its_way | match_is_over | already_guessed
+pub type Refusal = out_of_turn | no_wink | signal_on_its_way | no_signals_left | already_guessed
 
 // The moment that a code was guessed, and how many of its signals had been claimed by then.
 pub data Guessed { round: Int, signals_seen: Int }
@@ -280,7 +280,9 @@ table phase_after(sender: Side, is_last_round: Bool) -> Phase {
 // Taking up the same winks again costs as much, and clears the record too, since the other team
 // can't tell.
 pub fn Match.change_code(edit self, side: Side, code: Code) {
-  claim fails == (old @phase is :finished or (old @phase is :chasing(sender, _) and sender == side))
+  claim fails
+    == (not has_signal_to_send(old self, side)
+      or (old @phase is :chasing(sender, _) and sender == side))
   claim if fails { identical(self, old self) }
   claim is_same_moment(old self, self)
   claim if succeeds {
@@ -289,12 +291,19 @@ pub fn Match.change_code(edit self, side: Side, code: Code) {
       and @team(side.other()) == (old self).team(side.other())
   }
 
-  if @phase is :finished { fail Refusal.match_is_over }
   if @phase is :chasing(sender, _) and sender == side { fail Refusal.signal_on_its_way }
+  if @round == @rounds and has_signaled_this_round(side, @phase) { fail Refusal.no_signals_left }
 
   edit team = @teams[Int(side)]
   team.score -= change_cost
   team.past_eras.push(replace(edit team.era, Era { code, first_round: @round }))
+}
+
+table has_signaled_this_round(side: Side, phase: Phase) -> Bool {
+  :player | :signaling(:player)               => false
+  :player | _                                 => true
+  :rivals | :chasing(:rivals, _) or :finished => true
+  :rivals | _                                 => false
 }
 
 // Names the other team's code, and returns whether that's right. This is allowed at any time, even

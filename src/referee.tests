@@ -69,7 +69,17 @@ test "a code can't change under a signal that's on its way, or after the match" 
 
   game = new_match(rounds: 1)
   game.play_round(:amber, :amber)
-  expect game.change_code(:player, other) fails :match_is_over
+  expect game.change_code(:player, other) fails :no_signals_left
+}
+
+test "in the last round, only a team that has yet to signal can change its code" {
+  var game = new_match(rounds: 1)
+  other = code_of("*...", ".*..", "..*.")
+  game.signal(:player, signal_of(player_amber))
+  _ = game.chase(:rivals, :amber)
+  expect game.change_code(:player, other) fails :no_signals_left
+  game.change_code(:rivals, other)
+  expect game.code(:rivals) == other
 }
 
 test "a wrong guess costs 2, and a right one wins 6, once" {
@@ -95,7 +105,7 @@ test "a new code can be guessed afresh, and the old one keeps its moment" {
 }
 
 test "a guess or a change leaves the other team's signal on its way, in the same round" {
-  var game = new_match()
+  var game = new_match(rounds: 3)
   game.play_round(:amber, :amber)
   game.signal(:player, signal_of(player_amber))
   _ = game.chase(:rivals, :amber)

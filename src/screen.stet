@@ -156,6 +156,6 @@ pub table refusal(reason: Refusal) -> Str {
   :out_of_turn       => "It isn't the time for that. Type look to see what's next."
   :no_wink           => "None of your winks is in that signal, so it wasn't sent."
   :signal_on_its_way => "Your partner is still reading your last signal."
-  :match_is_over     => "There are no more signals to send, so your code stays."
+  :no_signals_left   => "There are no more signals to send, so your code stays."
   :already_guessed   => "You've guessed this code already."
 }

@@ -32,10 +32,10 @@ pub fn Session.new(settings: Settings) -> Session {
 // The winks by which the partner reads, once there are any.
 spec fn agreed_winks(talk: Session) -> [Wink; 3]? { (try talk.game).board.code(:player).winks }
 
-// A change is only refused after the last race, or for an ambiguous code.
+// A change is only refused after the player's last signal, or for an ambiguous code.
 spec fn is_fair_change(board: Match, command: Command) -> Bool {
   command is :change(choice)
-    and board.phase is not :finished
+    and referee.has_signal_to_send(board, :player)
     and if choice is :typed(winks) { not codes.is_ambiguous(winks) }
 }
 
@@ -71,7 +71,15 @@ pub fn Session.respond(edit self, line: Str) -> List<Text> uses nothing {
       }
   }
 
-  // The partner reads a signal that's typed by that same code.
+  // Any other change leaves everything as it was.
+  claim if old @game is some(was)
+      and commands.parse(line) returns command
+      and command is :change(_)
+      and not is_fair_change(was.board, command) {
+    identical(self, old self)
+  }
+
+  // The partner reads a signal that's typed by the agreed code.
   claim if old @game is some(was)
       and was.board.phase == :signaling(:player)
       and commands.parse(line) returns :send(signal)
