@@ -220,3 +220,12 @@ test "so is one on the rivals' turn before it, and the same winks count as a new
   expect prompt.contains("=== Round 2 of 2 ===  You -1, Rivals 4\n")
   expect prompt.contains("Your code is fresh.")
 }
+
+test "the prompt only says that the rivals have guessed the code, since they can still miss" {
+  var talk = new_session(38, 12)
+  _ = talk.say("**.* *..* .*.*")
+  prompt = talk.say_each("a a b a c a ".repeat(3) + "a a b a")
+  expect prompt.contains("=== Round 12 of 12 ===")
+  expect prompt.contains("\nThe rivals have guessed your code! A change costs 5 points.\n")
+  expect talk.say("c").contains("The rivals lie in wait at Amber, in vain.")
+}
