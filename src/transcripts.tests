@@ -151,6 +151,17 @@ fn Tale.note_guessed(edit self, round: Int) {
   code.fate = "guessed in round {round}, after {code.claims.size} signal"
 }
 
+// A prompt may say what has happened to the player's code in public, but not what the rivals know.
+fn audit_exposure(code: CodeTale, sentence: Str) {
+  if code.fate != "never guessed" {
+    expect sentence == "The rivals have guessed your code!"
+  } else if code.claims.is_empty() {
+    expect sentence == "Your code is fresh."
+  } else {
+    expect sentence == "{fitting_codes(code).size.with_commas()} codes fit your signals."
+  }
+}
+
 fn follow(lines: [Str]) -> (Tale, Tale) {
   var ours = Tale {}, theirs = Tale {}, round = 1, typed = ""
   for at, line in lines {
@@ -170,6 +181,10 @@ fn follow(lines: [Str]) -> (Tale, Tale) {
       round = number_after(line, "Round ")
       expect round == theirs.codes.sum(code => code.claims.size) + 1
       expect line.ends_with("You {ours.score}, Rivals {theirs.score}")
+    }
+
+    if line.cut_text(" A change costs ") is (exposure, some(_)) {
+      audit_exposure(ours.present_code(), exposure)
     }
 
     // The notebook's answers are what anyone could work out from the lines above them.
@@ -278,6 +293,17 @@ test "the same goes for a long match, in which the rivals crack the code" {
   turns = List.filled_by(60, at => Turn { extra: :nothing, comet: Comet.all[at % 3] })
   expect audit_match(each(1..4), each(Level.all), 30, none, turns)
     .contains("The rivals have cracked")
+}
+
+test "and for one in which the player replaces a code that was guessed" {
+  turns = List.filled_by(60, at => Turn {
+    extra: if at == 54 { :change } else { :nothing },
+    comet: Comet.all[at % 3],
+  })
+
+  text = audit_match(1, :keen, 30, none, turns)
+  (_, after_guess) = text.cut_text("The rivals have cracked")
+  expect after_guess is some(rest) and rest.contains("Your code is fresh.")
 }
 
 test "and for one in which the player studies until the rivals' code is plain" {
