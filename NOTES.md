@@ -12,10 +12,6 @@
   picks is below a billion, and a search for it from five rounds of the comets' worths took 22
   seconds. The seed gives the rivals' code. A 64-bit seed would stop that search, at the cost of a
   longer number to type for a replay.
-- **May the rivals use the verdict on their own guess?** The spec says "flickers and claims alone",
-  so they use it only to stop guessing a code that they've got right. After a lucky guess the player
-  is told "The rivals know your code!", and yet they can chase the wrong comet. They could instead
-  chase by the code that they named.
 
 ## Rules that must always hold
 1. My partner flies to the comet whose wink comes first in my signal, by the code that we agreed.
@@ -45,6 +41,8 @@
 - A guess or a trial of an ambiguous code is refused for free.
 - The rivals guess once a round, when at most two codes fit, and pay for a wrong guess as the player
   does.
+- The rivals use the verdict on a guess only to stop guessing a code that they've got right. They
+  can still chase the wrong comet, so the prompt says just "The rivals have guessed your code!"
 - The rivals change their code when it's guessed, or after losing 6 (dozy), 4 (keen) or 3
   (ruthless) comets in a row, if they have at least three signals left.
 - The report's "after N signals" counts those that had been claimed, and not one still on its way.

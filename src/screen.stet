@@ -85,7 +85,7 @@ fn signal_prompt(board: Match) -> List<Text> {
 }
 
 fn exposure(board: Match) -> Text {
-  if board.is_guessed(:player) { return "The rivals know your code!" }
+  if board.is_guessed(:player) { return "The rivals have guessed your code!" }
   if board.sightings(:player).is_empty() { return "Your code is fresh." }
 
   "{Suspects(board.sightings(:player)).codes.size.with_commas()} codes fit your signals."
