@@ -1,17 +1,7 @@
 # Notes
 
 ## Open questions about the spec
-- **What makes a code ambiguous?** Every pattern (a "wink") is four flickers long, and a partner
-  follows the first wink in a signal. So a signal could only mean two things if two comets shared a
-  wink, and those are the codes that are refused.
-- **Is it public that a code was changed?** We say yes, since the points are paid in the open. The
-  other team then sets the older signals aside. The new code stays secret.
-- **When is a code "guessed"?** When the other team names all three of its winks. Getting to a comet
-  first doesn't count.
-- **Should the rivals' code be safe from a player with a program?** It isn't. A seed that the game
-  picks is below a billion, and a search for it from five rounds of the comets' worths took 22
-  seconds. The seed gives the rivals' code. A 64-bit seed would stop that search, at the cost of a
-  longer number to type for a replay.
+None.
 
 ## Rules that must always hold
 1. My partner flies to the comet whose wink comes first in my signal, by the code that we agreed.
@@ -24,10 +14,18 @@
    has a wink in any signal of theirs that's on its way. So it never rules out their real code.
 7. The closing report shows the scores, every code, and the true moment that each was guessed.
 8. Until I guess the rivals' code or the match ends, I'm told nothing of it but their flickers,
-   their claims, and whether my guesses are right. (But see the question about the seed, above.)
+   their claims, and whether my guesses are right. (But see the rule on seeds, below.)
 9. The notebook tells me nothing that I couldn't work out from what's public.
 
 ## Other rules
+- A code is ambiguous only if two comets share a wink. Every wink is four flickers long and a
+  partner follows the first, so nothing else could make a signal mean two things.
+- It's public that a code was changed, since the points are paid in the open. The other team then
+  sets the older signals aside. The new code stays secret.
+- A code is "guessed" when the other team names all three of its winks. Getting to a comet first
+  doesn't count.
+- A seed that the game picks is below a billion, so that it's short to type. A player who searches
+  for it can work out the rivals' code, and spoils only their own match.
 - Comets are worth 1 to 6. Both teams get the same three worths in a round, dealt to the comets
   separately, and only the sending team sees its own.
 - The partner's claim is public even when the other team got there first. Where the wink was isn't.

@@ -93,7 +93,8 @@ Each proof is about the calls that return, so none of them rules out a crash.
 - The rivals' blindness is proved a move at a time, for each kind of move that there is today
   (src/proofs/blind_rivals.stet).
 - The dice are ordinary random numbers, so whoever knows the seed can work out the rivals' code. A
-  program can find the seed from the worths in the prompts (see NOTES.md).
+  seed that the game picks is below a billion, so a program can find it from the worths in the
+  prompts. That spoils only your own match.
 
 ## What's only tested
 Every code that can be typed is tried, at the start and as a change. Whole matches are audited from
