@@ -60,8 +60,8 @@ Each proof is about the calls that return, so none of them rules out a crash.
 **Points and rounds**
 - A team's code changes only when it pays the price of a change, exactly. That's the price in the
   prompt for your signal, in the help, and in the news of the change.
-- No team is sold a code after its last signal. Your change is refused exactly when you've sent
-  yours or the code is ambiguous, and then it leaves everything as it was.
+- No team is sold a code after its last signal. Your change is refused exactly when you have no
+  signal left or the code is ambiguous, and then it leaves everything as it was.
 - A race pays the comet's worth to one team: the chasers if they picked it, and otherwise the
   senders. Both teams get the same three worths in a round.
 - A guess is right exactly when it names the code, and pays or costs the set amount. The round of a

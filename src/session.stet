@@ -156,6 +156,13 @@ pub fn Session.respond(edit self, line: Str) -> List<Text> uses nothing {
   claim if is_question(line) and old @game is not none { identical(self, old self) }
   claim if Session.obey failed _ { identical(self, old self) }
 
+  // The notebook's answer about this match is the whole reply.
+  claim if old @game is some(was)
+      and commands.parse(line) returns command
+      and consult(was.board, command) returns some(answer) {
+    result == answer
+  }
+
   // The reply to a move says nothing more than this, until the match is over.
   claim every play(played, _) returned events {
     @is_over or result == screen.news(events) + [""] + screen.prompt(played.board)
@@ -210,7 +217,7 @@ pub fn Session.close(edit self) -> List<Text> {
   claim @is_over
   claim if @game is some(ended) {
     closing = report.closing(ended.board)
-    result.size >= closing.size and result[..closing.size] == closing
+    result.size == closing.size + 2 and result[..closing.size] == closing
   }
 
   @is_over = true
