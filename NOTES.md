@@ -16,6 +16,12 @@ None.
 8. Until I guess the rivals' code or the match ends, I'm told nothing of it but their flickers,
    their claims, and whether my guesses are right. (But see the rule on seeds, below.)
 9. The notebook tells me nothing that I couldn't work out from what's public.
+10. Drafting leaves no trace. Take the drafting and listing out of a match, type each sent draft's
+    flickers instead, and every other move and question gets the same reply, random ones too.
+11. A draft tells the truth. If I send it, my partner flies to the comet shown, for the worth shown,
+    and that comet's count is what `study mine` then gives. The rivals guess after it exactly when I
+    was warned.
+12. A draft tells me nothing of the rivals' code or their luck.
 
 ## Other rules
 - A code is ambiguous only if two comets share a wink. Every wink is four flickers long and a
@@ -30,6 +36,10 @@ None.
   separately, and only the sending team sees its own.
 - The partner's claim is public even when the other team got there first. Where the wink was isn't.
 - A signal with no wink in it isn't sent, and the player tries again for free.
+- Drafts have dice of their own, so `draft amber` is no preview of what a plain `amber` would send.
+  Only a new random draft rolls them: a refusal, or a draft that's shown again, changes no later one.
+- A mistyped `draft` or `send` gets the typo's answer at any time, even out of turn or before there's
+  a code. `draft 1` and `send 12` are mistyped flickers. Any other refusal comes after the turn's.
 - Scores can go below zero, so a change is never cheaper than announced, or refused for its price.
 - The player may change the code on either team's turn, until their last signal is sent.
 - A change to the same winks is a fair bluff, since the rivals can't tell. It costs 5 and counts as
