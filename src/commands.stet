@@ -5,11 +5,12 @@ import ./referee { Side }
 
 pub type CodeChoice = random | typed([Wink; 3])
 
+pub type SignalChoice = typed(Signal) | buried(comet: Comet, decoys: List<List<Flicker>>)
+
 pub type Command =
   | agree(CodeChoice)
   | pick(Comet)  // A comet's name alone, which sends or chases it as the turn requires.
-  | bury(comet: Comet, decoys: List<List<Flicker>>)
-  | send(Signal)
+  | send(SignalChoice)
   | chase(Comet)
   | change(CodeChoice)
   | guess([Wink; 3])
@@ -43,12 +44,19 @@ spec fn spell_decoys(words: [Str], decoys: [List<Flicker>]) -> Bool {
   words.size == decoys.size and every at, decoy in decoys { flickers.spells(words[at], decoy) }
 }
 
+// The words are this signal's flickers, or a comet and then these decoys.
+spec fn spell_signal(words: [Str], choice: SignalChoice) -> Bool {
+  match choice {
+    :typed(signal) => flickers.spells(words.join(""), signal)
+    :buried(_, decoys) => words.size >= 1 and spell_decoys(words[1..], decoys)
+  }
+}
+
 fn parse_words(words: [Str]) -> Command {
   spec sending = if words.first() == "send" { words[1..] } else { words }
   claim if succeeds {
     match result {
-      :send(signal) => flickers.spells(sending.join(""), signal)
-      :bury(_, decoys) => spell_decoys(sending[1..], decoys)
+      :send(choice) => spell_signal(sending, choice)
       :agree(:typed(winks)) => spell_code(words, winks)
       :change(:typed(winks)) => words[0] == "change" and spell_code(words[1..], winks)
       :change(:random) => words == ["change", "random"]
@@ -72,7 +80,7 @@ fn parse_words(words: [Str]) -> Command {
     ["try", ..] => :try_out(parse_winks(words[1..]))
     ["chase", name] => :chase(comet_named(name) else fail Typo.bad_comet)
     ["chase", ..] => fail Typo.bad_comet
-    ["send", ..] => parse_sending(words[1..])
+    ["send", ..] => :send(parse_signal(words[1..]))
     [first, ..] => parse_shorthand(first, words)
   }
 }
@@ -80,21 +88,21 @@ fn parse_words(words: [Str]) -> Command {
 // A comet, a signal or a first code can be typed with no command in front.
 fn parse_shorthand(first: Str, words: [Str]) -> Command {
   if comet_named(first) is some(comet) {
-    return if words.size == 1 { :pick(comet) } else { parse_sending(words) }
+    return if words.size == 1 { :pick(comet) } else { :send(parse_signal(words)) }
   }
 
   run = flickers.parse(first) else fail Typo.unknown
-  if words.size == 1 and run.size > wink_size { return parse_sending(words) }
+  if words.size == 1 and run.size > wink_size { return :send(parse_signal(words)) }
   :agree(:typed(parse_winks(words)))
 }
 
-fn parse_sending(words: [Str]) -> Command {
+fn parse_signal(words: [Str]) -> SignalChoice {
   first = words.first() else fail Typo.bad_signal
   if comet_named(first) is some(comet) {
-    return :bury(comet, words[1..].map(word => flickers.parse(word) else fail Typo.bad_decoy))
+    return :buried(comet, words[1..].map(word => flickers.parse(word) else fail Typo.bad_decoy))
   }
 
-  :send(flickers.parse_exactly<signal_size>(words.join("")) else fail Typo.bad_signal)
+  :typed(flickers.parse_exactly<signal_size>(words.join("")) else fail Typo.bad_signal)
 }
 
 fn parse_winks(words: [Str]) -> [Wink; 3] {

@@ -21,9 +21,10 @@ test "a change, which costs points, has to say what to change to" {
 
 test "a signal is a comet with any decoys, or all ten flickers" {
   expect parse("B") == :pick(:beryl)
-  expect parse("send coral") == :bury(:coral, [])
-  expect parse(each("send a *. *", "amber *. *")) == :bury(:amber, [[:bright, :dark], [:bright]])
-  expect parse(each("..**.*...*", "send .. **.* ...*")) == :send(signal_of("..**.*...*"))
+  expect parse("send coral") == :send(:buried(:coral, []))
+  expect parse(each("send a *. *", "amber *. *"))
+    == :send(:buried(:amber, [[:bright, :dark], [:bright]]))
+  expect parse(each("..**.*...*", "send .. **.* ...*")) == :send(:typed(signal_of("..**.*...*")))
   expect parse(each("send", "send ..**.*...", "..**.*...**", "send mars")) fails :bad_signal
   expect parse("send a b") fails :bad_decoy
 }

@@ -82,7 +82,7 @@ pub fn Session.respond(edit self, line: Str) -> List<Text> uses nothing {
   // The partner reads a signal that's typed by the agreed code.
   claim if old @game is some(was)
       and was.board.phase == :signaling(:player)
-      and commands.parse(line) returns :send(signal)
+      and commands.parse(line) returns :send(:typed(signal))
       and was.board.code(:player).comet_for(signal) is some(claimed) {
     @game is some(now)
       and now.board.sightings(:player)
@@ -101,7 +101,7 @@ pub fn Session.respond(edit self, line: Str) -> List<Text> uses nothing {
   // The player signals, guesses and chases what was typed.
   claim before Game.send_comet(_, comet, runs) {
     commands.parse(line) returns command
-      and if command is :bury(named, asked) {
+      and if command is :send(:buried(named, asked)) {
         named == comet and asked == runs
       } else {
         command == :pick(comet)
@@ -311,8 +311,8 @@ fn play(edit game: Game, command: Command) -> List<Event> {
   match command {
     :pick(comet) if game.board.phase is :signaling(_) => game.send_comet(comet, [])
     :pick(comet) | :chase(comet) => [game.chase(comet)]
-    :bury(comet, decoys) => game.send_comet(comet, decoys)
-    :send(signal) => game.send(signal)
+    :send(:buried(comet, decoys)) => game.send_comet(comet, decoys)
+    :send(:typed(signal)) => game.send(signal)
     :change(choice) => [game.change_code(code_for(choice))]
     :guess(winks) => [game.guess(Code(winks))]
     :agree(_) | :try_out(_) | :study(_) | :look | :help | :quit => panic("that isn't a move")
