@@ -21,6 +21,9 @@ pub table Level | whims: Int | focus: Int | drafts: Int | caution: Int | patienc
 // With fewer signals than this to come, a new code wouldn't earn back its cost.
 const signals_to_repay_change = 3
 
+// They guess at a code once no more than this many fit.
+pub const few_enough_to_guess = 2
+
 // Picks the comet to race for. There's some chance in it, so that the player can't steer them.
 pub fn chase(level: Level, sightings: [Sighting], signal: Signal, edit dice: Rng) -> Comet {
   suspects = Suspects(sightings)
@@ -37,7 +40,7 @@ pub fn chase(level: Level, sightings: [Sighting], signal: Signal, edit dice: Rng
 // last two on alternate turns, which needs no memory of a verdict and never repeats a wrong guess.
 pub fn guess(sightings: [Sighting]) -> Code? {
   claim if result is some(named) { sleuth.explains(named, sightings) }
-  claim (result is not none) == (1 <= Suspects(sightings).codes.size <= 2)
+  claim (result is not none) == (1 <= Suspects(sightings).codes.size <= few_enough_to_guess)
 
   match Suspects(sightings).codes {
     [only] => only

@@ -1,5 +1,6 @@
 // What the player is told during a match.
 import ./codes { Comet }
+import ./drafts { DraftRefusal, max_drafts }
 import ./flickers { Signal, show }
 import ./game { Event }
 import ./notebook
@@ -150,6 +151,35 @@ fn tell_rival_race(race: Race) -> Text {
     :player => "They fly to {comet}, and you're there first! You gain {race.worth}."
     :rivals => "You wait at {race.chased.title}, but they claim {comet}. They gain {race.worth}."
   }
+}
+
+pub fn draft_list(board: Match, signals: [Signal]) -> List<Text> {
+  if signals.is_empty() { return ["No drafts yet. Try draft amber."] }
+
+  var lines = List<Text>()
+  for at, signal in signals { lines += draft(board, at + 1, signal) }
+
+  lines
+}
+
+pub fn draft(board: Match, number: Int, signal: Signal) -> List<Text> {
+  drafts.Forecast { reading, worth, votes, draws_guess } =
+    drafts.forecast(board, signal) else panic("a draft has a wink")
+  counts = Comet.all.map(comet => "{comet.title} {votes[Int(comet)]}").join(", ")
+  var lines: List<Text> = [
+    "Draft {number}  {notebook.show_reading(signal, reading)}  means {reading.comet.title}, worth {worth}",
+    "  Codes that fit read it as {counts}. {drafts.verdict(votes, reading.comet).title}.",
+  ]
+  if draws_guess {
+    lines.push("  If you send it, the rivals will guess at your code.")
+  }
+
+  lines
+}
+
+pub table draft_refusal(reason: DraftRefusal) -> Text {
+  :no_wink  => "None of your winks is in that signal, so it wasn't drafted."
+  :too_many => "You've made all {max_drafts} drafts. Send one, or any other signal."
 }
 
 pub table refusal(reason: Refusal) -> Str {

@@ -3,6 +3,7 @@ part proofs/fair_price, proofs/secret_code
 
 import ./codes { Ambiguous, Code }
 import ./commands { CodeChoice, Command, Typo }
+import ./drafts { DraftRefusal, Drafts }
 import ./flickers { Wink }
 import ./game { Event, Game, NoRoomForDecoys, Settings }
 import ./notebook
@@ -16,6 +17,7 @@ import ./sleuth
 pub type Session {
   settings: Settings,
   pub readonly game: Game? = none,
+  drafts: Drafts,  // These are kept out of the game, so that they can't affect it.
   pub readonly is_over: Bool = false,
 }
   // Between lines, the rivals have nothing left to do.
@@ -26,7 +28,7 @@ pub type Session {
 pub fn Session.new(settings: Settings) -> Session {
   claim result.game is none and not result.is_over
 
-  Session { settings }
+  Session { settings, drafts: Drafts() }
 }
 
 // The winks by which the partner reads, once there are any.
@@ -208,6 +210,7 @@ pub fn Session.respond(edit self, line: Str) -> List<Text> uses nothing {
       ]
       NoRoomForDecoys(_) => ["Those decoys don't fit in a signal that means that comet."]
       Refusal(reason) => [screen.refusal(reason)]
+      DraftRefusal(reason) => [screen.draft_refusal(reason)]
     }
   }
 }
@@ -242,7 +245,17 @@ fn Session.obey(edit self, command: Command) -> List<Text> {
   edit game = @game else return @start(command)
   if consult(game.board, command) is some(answer) { return answer }
 
+  match command {
+    :draft(signal) => return screen.draft(game.board, @drafts.add(game.board, signal) + 1, signal)
+    :list_drafts => return screen.draft_list(game.board, @drafts.list(game.board))
+    else => {}
+  }
+
   lines = screen.news(play(edit game, command))
+
+  // Every move but a guess ends the turn or changes the code.
+  if command is not :guess(_) { @drafts.clear() }
+
   has_nothing_left = game.board.phase is :finished and game.board.is_guessed(:rivals)
   lines + [""] + if has_nothing_left { @close() } else { @prompt() }
 }
@@ -315,6 +328,7 @@ fn play(edit game: Game, command: Command) -> List<Event> {
     :send(:typed(signal)) => game.send(signal)
     :change(choice) => [game.change_code(code_for(choice))]
     :guess(winks) => [game.guess(Code(winks))]
-    :agree(_) | :try_out(_) | :study(_) | :look | :help | :quit => panic("that isn't a move")
+    :agree(_) | :try_out(_) | :study(_) | :draft(_) | :list_drafts | :look | :help | :quit =>
+      panic("that isn't a move")
   }
 }

@@ -1,0 +1,73 @@
+// Signals that the player is weighing up, and how each would look to the rivals. Nothing here can
+// edit a match.
+import ./codes { Comet, Reading }
+import ./flickers { Signal }
+import ./referee { Match }
+import ./rivals
+import ./sky { Worth }
+import ./sleuth { Suspects }
+
+pub const max_drafts = 6
+
+pub type DraftRefusal = no_wink | too_many
+
+// This turn's drafts, in the order that they were made.
+pub type Drafts { pub readonly signals: List<Signal> = [] }
+
+pub fn Drafts.new() -> Drafts { Drafts {} }
+
+// Returns the draft's position, which is its old one if it's been drafted before.
+pub fn Drafts.add(edit self, board: Match, signal: Signal) -> Int {
+  check_turn(board)
+  if board.code(:player).read(signal) is none { fail DraftRefusal.no_wink }
+  if @signals.find(signal) is some(at) { return at }
+  if @signals.size == max_drafts { fail DraftRefusal.too_many }
+
+  @signals.push(signal)
+  @signals.size - 1
+}
+
+pub fn Drafts.list(self, board: Match) -> List<Signal> {
+  check_turn(board)
+  @signals
+}
+
+pub fn Drafts.clear(edit self) { @signals.clear() }
+
+fn check_turn(board: Match) {
+  if board.phase != :signaling(:player) { fail referee.Refusal.out_of_turn }
+}
+
+// What would come of sending a signal now.
+pub data Forecast {
+  reading: Reading,
+  worth: Worth,
+  votes: [Int; 3],  // How many of the codes that fit read it as each comet.
+  draws_guess: Bool,
+}
+
+pub table Verdict | title: Str {
+  misleading      | "Misleading"
+  even            | "Even"
+  plain           | "Plain"
+}
+
+// Returns none for a signal that has none of the player's winks.
+pub fn forecast(board: Match, signal: Signal) -> Forecast? {
+  reading = try board.code(:player).read(signal)
+  votes = Suspects(board.sightings(:player)).votes(signal)
+  Forecast {
+    reading,
+    worth: board.worths(:player)[Int(reading.comet)],
+    votes,
+    draws_guess: votes[Int(reading.comet)] <= rivals.few_enough_to_guess
+      and not board.is_guessed(:player),
+  }
+}
+
+pub fn verdict(votes: [Int; 3], meant: Comet) -> Verdict {
+  own = votes[Int(meant)]
+  if votes.any(count => count > own) { return :misleading }
+
+  if votes.count(count => count == own) > 1 { :even } else { :plain }
+}
