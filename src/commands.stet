@@ -11,7 +11,7 @@ pub type Command =
   | agree(CodeChoice)
   | pick(Comet)  // A comet's name alone, which sends or chases it as the turn requires.
   | send(SignalChoice)
-  | draft(Signal)
+  | draft(SignalChoice)
   | list_drafts
   | chase(Comet)
   | change(CodeChoice)
@@ -84,7 +84,7 @@ fn parse_words(words: [Str]) -> Command {
     ["chase", ..] => fail Typo.bad_comet
     ["send", ..] => :send(parse_signal(words[1..]))
     ["draft" | "drafts"] => :list_drafts
-    ["draft", ..] => :draft(parse_flickers(words[1..]))
+    ["draft", ..] => :draft(parse_signal(words[1..]))
     [first, ..] => parse_shorthand(first, words)
   }
 }
@@ -106,11 +106,7 @@ fn parse_signal(words: [Str]) -> SignalChoice {
     return :buried(comet, words[1..].map(word => flickers.parse(word) else fail Typo.bad_decoy))
   }
 
-  :typed(parse_flickers(words))
-}
-
-fn parse_flickers(words: [Str]) -> Signal {
-  flickers.parse_exactly<signal_size>(words.join("")) else fail Typo.bad_signal
+  :typed(flickers.parse_exactly<signal_size>(words.join("")) else fail Typo.bad_signal)
 }
 
 fn parse_winks(words: [Str]) -> [Wink; 3] {

@@ -29,6 +29,15 @@ test "a signal is a comet with any decoys, or all ten flickers" {
   expect parse("send a b") fails :bad_decoy
 }
 
+test "a draft is written as a signal is" {
+  written = each("b", "amber *. *", "..**.*...*", "00 1101 0001")
+  :send(choice) = parse("send {written}") else panic("that's a signal")
+  expect parse("Draft {written}") == :draft(choice)
+  expect parse(each("draft", "drafts")) == :list_drafts
+  expect parse(each("draft 1", "draft ..**.*...", "draft mars")) fails :bad_signal
+  expect parse("draft a b") fails :bad_decoy
+}
+
 test "a chase names one comet" {
   expect parse("chase c") == :chase(:coral)
   expect parse(each("chase", "chase a b", "chase mars")) fails :bad_comet

@@ -3,36 +3,50 @@ import random { Rng }
 import ./codes { Code, Comet }
 import ./flickers { Flicker, Signal, all_signals, places }
 
+pub data NoRoomForDecoys {}
+
 // Picks a signal that a partner reads as this comet, and that has each of the decoys somewhere in
-// it. Returns none if they don't fit.
-pub fn bury_with(code: Code, comet: Comet, decoys: [List<Flicker>], edit dice: Rng) -> Signal? {
+// it. Returns none if they don't fit, or if every such signal is taken.
+pub fn bury_with(
+  code: Code,
+  comet: Comet,
+  decoys: [List<Flicker>],
+  edit dice: Rng,
+  taken: [Signal] = [],
+) -> Signal? {
   claim if result is some(signal) { code.comet_for(signal) == comet }
   claim if result is some(signal) {
     every decoy in decoys { has_run(signal, decoy) }
   }
 
-  claim if decoys.is_empty() { result is not none }
+  claim if result is some(signal) { not taken.has(signal) }
+  claim if decoys.is_empty() and taken.is_empty() { result is not none }
 
   // Most signals have a wink near their start, so the place is drawn before the flickers are.
   var depths = List.filled_by(places, place => place)
   dice.shuffle(edit depths)
   proof can_open_a_signal(code, comet)
   for at, depth in depths {
-    invariant if decoys.is_empty() { not depths[..at].has(0) }
+    invariant if decoys.is_empty() and taken.is_empty() { not depths[..at].has(0) }
 
     fitting = all_signals.filter(
-      signal => code.read(signal) is some(reading)
-        and reading.comet == comet
-        and reading.place == depth
-        and decoys.all(decoy => has_run(signal, decoy))
+      signal => depth_in(signal, code, comet, decoys) == depth and not taken.has(signal)
     )
 
     // If no other depth will do, the wink can go at the very start.
-    prove if decoys.is_empty() and depth == 0 { not fitting.is_empty() }
+    prove if decoys.is_empty() and taken.is_empty() and depth == 0 { not fitting.is_empty() }
     if not fitting.is_empty() { return fitting[dice.below(fitting.size)] }
   }
 
   none
+}
+
+// Where the comet's wink is, if the signal means that comet and has all the decoys.
+pub fn depth_in(signal: Signal, code: Code, comet: Comet, decoys: [List<Flicker>]) -> Int? {
+  reading = try code.read(signal)
+  if reading.comet != comet or not decoys.all(decoy => has_run(signal, decoy)) { return none }
+
+  reading.place
 }
 
 proof fn can_open_a_signal(code: Code, comet: Comet) {

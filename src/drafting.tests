@@ -78,6 +78,7 @@ test "a seventh draft is refused, unless it has some other answer" {
   listed = talk.say("drafts")
   expect talk.say("draft **.*......") == too_many
   expect talk.say("draft ..........") == no_wink
+  expect talk.say("draft amber .......") == talk.say("amber .......")
   expect talk.say("draft **.*.") == talk.say("send **.*.")
   expect talk.say("draft **.*....**").starts_with("Draft 3  [**.*]....**")
   expect talk.say("drafts") == listed
@@ -121,10 +122,87 @@ test "so does any signal" {
 }
 
 test "there's only drafting on the player's turn" {
-  line = each("draft", "drafts", "draft ..**.*...*", "draft ..........")
+  line =
+    each("draft", "drafts", "draft a", "draft a .......", "draft ..**.*...*", "draft ..........")
   var codeless = Session(Settings { seed: 7, rounds: 12, level: :keen })
   var chasing = played(7, "a"), finished = played(7, "a a", rounds: 1)
   expect codeless.say(line) == screen.code_request
   expect chasing.say(line) == out_of_turn
   expect finished.say(line) == out_of_turn
+}
+
+// The flickers of the draft that a reply begins with.
+fn flickers_in(reply: Str) -> Text { reply[9..21].replace("[", "").replace("]", "") }
+
+test "a comet gets a new draft each time, until every signal that would do is one" {
+  var talk = played(7)
+  var replies = List<Text>()
+  for number in 1..=4 {
+    reply = talk.say("draft amber **.*....*")
+    expect reply.starts_with("Draft {number}  ")
+    replies.push(reply)
+  }
+
+  signals = replies.map(reply => flickers_in(reply))
+  expect signals.sorted() == ["***.*....*", "**.*....**", "**.*....*.", ".**.*....*"]
+  expect talk.say("draft amber **.*....*") == replies[0]
+  expect talk.say("draft b").starts_with("Draft 5  ")
+  expect talk.say("draft c").starts_with("Draft 6  ")
+  expect talk.say("draft c") == too_many
+  expect talk.say("draft amber **.*....*") == replies[0]
+  for at, signal in signals { expect talk.say("draft {signal}") == replies[at] }
+
+  listed = talk.respond("drafts")
+  expect listed.count(line => line.starts_with("Draft")) == 6
+  expect talk.say("guess **** .... *.*.").starts_with("That isn't their code. You lose 2 points.")
+  expect talk.say("change **** **** *.*.").starts_with("That code is ambiguous")
+  expect talk.respond("drafts") == listed
+  expect talk.say("change **** .... *.*.").starts_with("You pay 5 points")
+  expect talk.respond("draft **.*....**")[0] == "Draft 1  *[*.*.]...**  means Coral, worth 1"
+}
+
+test "the draft that's shown again is the earliest with both that comet and those decoys" {
+  var talk = played(7)
+  expect talk.say("draft **.*......").contains("means Amber")
+  expect talk.say("draft .*.**.*...").contains("means Coral")
+
+  // These decoys leave one flicker free, and only three of those four signals mean Amber.
+  third = talk.say("draft amber *.**.*...")
+  for number in [4, 5] {
+    expect talk.say("draft amber *.**.*...").starts_with("Draft {number}  ")
+  }
+
+  expect talk.say("draft amber *.**.*...") == third
+}
+
+test "drafts don't change the signal that a plain comet sends, or what the rivals do" {
+  var talk = played(7)
+  for line in ["draft a", "draft b", "draft c"] { _ = talk.say(line) }
+
+  reply = talk.say("a")
+  expect reply.starts_with("Your sun flickers   **.*....**")
+  expect reply.contains("The rivals lie in wait at Beryl")
+  expect reply.contains("Their sun flickers  .*..*****.")
+}
+
+test "the same seed gives the same drafts, even if some were refused or shown again" (seed: Int) {
+  var first = played(seed), replay = played(seed)
+  for line in ["a **.*......", "a", "b", "b", "c", "c"] {
+    expect first.say("draft {line}") == replay.say("draft {line}")
+  }
+
+  for line in ["draft a", "draft a .......", "draft a **.*......"] { _ = first.say(line) }
+  for line in ["a", "a", "draft a"] { expect first.say(line) == replay.say(line) }
+}
+
+test "each turn has fresh drafts, even for a player who only sends typed flickers" {
+  var talk = played(7), seen = Set<Text>()
+  for _ in 0..6 {
+    signal = flickers_in(talk.say("draft a"))
+    seen.add(signal)
+    _ = talk.say(signal)
+    _ = talk.say("a")
+  }
+
+  expect seen.size == 6
 }

@@ -1,7 +1,10 @@
 // Signals that the player is weighing up, and how each would look to the rivals. Nothing here can
 // edit a match.
-import ./codes { Comet, Reading }
-import ./flickers { Signal }
+import random { Rng }
+import ./codes { Code, Comet, Reading }
+import ./commands { SignalChoice }
+import ./decoys { NoRoomForDecoys }
+import ./flickers { Flicker, Signal }
 import ./referee { Match }
 import ./rivals
 import ./sky { Worth }
@@ -11,20 +14,42 @@ pub const max_drafts = 6
 
 pub type DraftRefusal = no_wink | too_many
 
-// This turn's drafts, in the order that they were made.
-pub type Drafts { pub readonly signals: List<Signal> = [] }
+// This turn's drafts, in the order that they were made. They have their own dice, or drafting would
+// change the match's later rolls.
+pub type Drafts { pub readonly signals: List<Signal> = [], dice: Rng }
 
-pub fn Drafts.new() -> Drafts { Drafts {} }
+// The game has the streams from -1 up.
+pub fn Drafts.new(seed: Int) -> Drafts { Drafts { dice: random.stream(seed, -2) } }
 
 // Returns the draft's position, which is its old one if it's been drafted before.
-pub fn Drafts.add(edit self, board: Match, signal: Signal) -> Int {
+pub fn Drafts.add(edit self, board: Match, choice: SignalChoice) -> Int {
   check_turn(board)
-  if board.code(:player).read(signal) is none { fail DraftRefusal.no_wink }
+  match choice {
+    :typed(signal) => @add_signal(board.code(:player), signal)
+    :buried(comet, runs) => @add_comet(board.code(:player), comet, runs)
+  }
+}
+
+fn Drafts.add_signal(edit self, code: Code, signal: Signal) -> Int {
+  if code.read(signal) is none { fail DraftRefusal.no_wink }
   if @signals.find(signal) is some(at) { return at }
   if @signals.size == max_drafts { fail DraftRefusal.too_many }
 
   @signals.push(signal)
   @signals.size - 1
+}
+
+fn Drafts.add_comet(edit self, code: Code, comet: Comet, runs: [List<Flicker>]) -> Int {
+  // The rolls only count if a new draft is made.
+  var dice = @dice
+  signal = decoys.bury_with(code, comet, runs, edit dice, taken: @signals) else {
+    return @signals.find_where(drafted => decoys.depth_in(drafted, code, comet, runs) is not none)
+      else fail NoRoomForDecoys {}
+  }
+
+  at = @add_signal(code, signal)
+  @dice = dice
+  at
 }
 
 pub fn Drafts.list(self, board: Match) -> List<Signal> {

@@ -4,7 +4,7 @@ part proofs/blind_rivals
 
 import random { Rng }
 import ./codes { Code, Comet }
-import ./decoys
+import ./decoys { NoRoomForDecoys }
 import ./flickers { Flicker, Signal }
 import ./referee { Match, Race, Rounds, Side }
 import ./rivals { Level }
@@ -16,8 +16,6 @@ pub type Event =
   | raced(sender: Side, race: Race)
   | changed(Side)
   | guessed(guesser: Side, code: Code, is_right: Bool)
-
-pub type NoRoomForDecoys {}
 
 // The teams have separate dice, or the rivals' luck would depend on the player's code.
 pub type Game { level: Level, pub readonly board: Match, player_dice: Rng, rival_dice: Rng }
@@ -61,7 +59,7 @@ pub fn Game.new(settings: Settings, code: Code?) -> Game {
   claim result.board.round == 1 and result.board.phase == :signaling(:player)
   claim every side: Side { result.board.score(side) == 0 }
 
-  // The sky has the streams from 1 up.
+  // The sky has the streams from 1 up, and the drafts have -2.
   var player_dice = random.stream(settings.seed, 0), rival_dice = random.stream(settings.seed, -1)
   player_code = code else Code.random(edit player_dice)
   board = Match(settings.seed, settings.rounds, player_code, Code.random(edit rival_dice))

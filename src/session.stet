@@ -3,9 +3,10 @@ part proofs/fair_price, proofs/secret_code
 
 import ./codes { Ambiguous, Code }
 import ./commands { CodeChoice, Command, Typo }
+import ./decoys { NoRoomForDecoys }
 import ./drafts { DraftRefusal, Drafts }
 import ./flickers { Wink }
-import ./game { Event, Game, NoRoomForDecoys, Settings }
+import ./game { Event, Game, Settings }
 import ./notebook
 import ./referee { Match, Refusal, Side }
 import ./report
@@ -28,7 +29,7 @@ pub type Session {
 pub fn Session.new(settings: Settings) -> Session {
   claim result.game is none and not result.is_over
 
-  Session { settings, drafts: Drafts() }
+  Session { settings, drafts: Drafts(settings.seed) }
 }
 
 // The winks by which the partner reads, once there are any.
@@ -246,7 +247,10 @@ fn Session.obey(edit self, command: Command) -> List<Text> {
   if consult(game.board, command) is some(answer) { return answer }
 
   match command {
-    :draft(signal) => return screen.draft(game.board, @drafts.add(game.board, signal) + 1, signal)
+    :draft(choice) => {
+      at = @drafts.add(game.board, choice)
+      return screen.draft(game.board, at + 1, @drafts.signals[at])
+    }
     :list_drafts => return screen.draft_list(game.board, @drafts.list(game.board))
     else => {}
   }
