@@ -13,6 +13,7 @@ pub type Command =
   | send(SignalChoice)
   | draft(SignalChoice)
   | list_drafts
+  | send_draft(number: Int)
   | chase(Comet)
   | change(CodeChoice)
   | guess([Wink; 3])
@@ -82,6 +83,7 @@ fn parse_words(words: [Str]) -> Command {
     ["try", ..] => :try_out(parse_winks(words[1..]))
     ["chase", name] => :chase(comet_named(name) else fail Typo.bad_comet)
     ["chase", ..] => fail Typo.bad_comet
+    ["send", digit] if digit.size == 1 and digit[0].is_digit() => :send_draft(digit[0] - '0')
     ["send", ..] => :send(parse_signal(words[1..]))
     ["draft" | "drafts"] => :list_drafts
     ["draft", ..] => :draft(parse_signal(words[1..]))

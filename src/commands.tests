@@ -38,6 +38,18 @@ test "a draft is written as a signal is" {
   expect parse("draft a b") fails :bad_decoy
 }
 
+test "send and a single digit names a draft, and more digits are flickers" {
+  number = each(0..=9)
+  expect parse("send {number}") == :send_draft(number)
+  for line in ["send 0011010001", "send 0 0 1 1 0 1 0 0 0 1", "0011010001"] {
+    expect parse(line) == :send(:typed(signal_of("..**.*...*")))
+  }
+
+  for line in ["send 01", "send 12", "send -1", "send 1 2", "send *"] {
+    expect parse(line) fails :bad_signal
+  }
+}
+
 test "a chase names one comet" {
   expect parse("chase c") == :chase(:coral)
   expect parse(each("chase", "chase a b", "chase mars")) fails :bad_comet

@@ -6,6 +6,7 @@ import ./session { Session }
 const no_drafts = "No drafts yet. Try draft amber."
 const no_wink = "None of your winks is in that signal, so it wasn't drafted."
 const too_many = "You've made all 6 drafts. Send one, or any other signal."
+const no_such_draft = "You have no such draft."
 const out_of_turn = "It isn't the time for that. Type look to see what's next."
 
 fn Session.say(edit self, line: Str) -> Text { @respond(line).join("\n") }
@@ -38,6 +39,7 @@ fn with_six_drafts() -> Session {
 test "flickers are drafted once, however they're written, and only if they have a wink" {
   var talk = played(7)
   expect talk.say("drafts") == no_drafts
+  expect talk.say("send 1") == no_such_draft
   expect talk.say("draft ..........") == no_wink
   for line in ["draft ..**.*...*", "draft 0011010001", "drafts"] {
     expect talk.respond(line) == [
@@ -59,6 +61,21 @@ test "the drafts are listed in order, each with its counts and its verdict" {
   ]
 }
 
+test "a draft is sent by its number" {
+  var talk = with_three_drafts()
+  for line in ["send 0", "send 4"] { expect talk.say(line) == no_such_draft }
+
+  reply = talk.respond("send 2")
+  expect reply[0] == "Your sun flickers   *...*..*.*"
+  expect reply[2] == "The rivals lie in wait at Coral, in vain. You gain 4."
+  expect reply.has("Their sun flickers  *.*.******")
+  expect talk.say("study mine").contains("\n5 codes fit")
+  for line in ["draft a", "drafts", "send 1"] { expect talk.say(line) == out_of_turn }
+
+  _ = talk.say("a")
+  expect talk.say("drafts") == no_drafts
+}
+
 test "a draft warns of the rivals' guess, until they've got the code" {
   var talk = played(38, "a a b a c a a a b a c a a a b a")
   expect talk.say("look").contains("\n4 codes fit")
@@ -67,7 +84,7 @@ test "a draft warns of the rivals' guess, until they've got the code" {
     "  Codes that fit read it as Amber 0, Beryl 0, Coral 2. Plain.",
     "  If you send it, the rivals will guess at your code.",
   ]
-  expect talk.say(".....*.***").contains("The rivals have cracked your code")
+  expect talk.say("send 1").contains("The rivals have cracked your code")
   expect talk.say("a").contains("=== Round 10 of 12 ===")
   expect talk.respond("draft **.*......")[1..]
     == ["  Codes that fit read it as Amber 2, Beryl 0, Coral 0. Plain."]
@@ -102,6 +119,7 @@ test "a guess, a question or a refused line leaves the drafts alone" {
       "change **** **** *.*.",
       "change",
       "dance",
+      "send 4",
     )
   )
   expect talk.say("drafts") == listed
@@ -116,14 +134,22 @@ test "a paid change clears the drafts, even to the same winks" {
 
 test "so does any signal" {
   var talk = with_six_drafts()
-  expect talk.say(each("b", "beryl ***", "*..*......")).contains("sets off for Beryl")
+  expect talk.say(each("b", "beryl ***", "*..*......", "send 6")).starts_with("Your sun flickers")
   _ = talk.say("a")
   expect talk.say("drafts") == no_drafts
 }
 
 test "there's only drafting on the player's turn" {
-  line =
-    each("draft", "drafts", "draft a", "draft a .......", "draft ..**.*...*", "draft ..........")
+  line = each(
+    "draft",
+    "drafts",
+    "draft a",
+    "draft a .......",
+    "draft ..**.*...*",
+    "draft ..........",
+    "send 0",
+    "send 1",
+  )
   var codeless = Session(Settings { seed: 7, rounds: 12, level: :keen })
   var chasing = played(7, "a"), finished = played(7, "a a", rounds: 1)
   expect codeless.say(line) == screen.code_request
@@ -158,6 +184,7 @@ test "a comet gets a new draft each time, until every signal that would do is on
   expect talk.say("change **** **** *.*.").starts_with("That code is ambiguous")
   expect talk.respond("drafts") == listed
   expect talk.say("change **** .... *.*.").starts_with("You pay 5 points")
+  expect talk.say("send 1") == no_such_draft
   expect talk.respond("draft **.*....**")[0] == "Draft 1  *[*.*.]...**  means Coral, worth 1"
 }
 

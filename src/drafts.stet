@@ -12,7 +12,7 @@ import ./sleuth { Suspects }
 
 pub const max_drafts = 6
 
-pub type DraftRefusal = no_wink | too_many
+pub type DraftRefusal = no_wink | too_many | no_such_draft
 
 // This turn's drafts, in the order that they were made. They have their own dice, or drafting would
 // change the match's later rolls.
@@ -55,6 +55,12 @@ fn Drafts.add_comet(edit self, code: Code, comet: Comet, runs: [List<Flicker>]) 
 pub fn Drafts.list(self, board: Match) -> List<Signal> {
   check_turn(board)
   @signals
+}
+
+// The player numbers them from 1.
+pub fn Drafts.numbered(self, board: Match, number: Int) -> Signal {
+  check_turn(board)
+  @signals.get(number - 1) else fail DraftRefusal.no_such_draft
 }
 
 pub fn Drafts.clear(edit self) { @signals.clear() }

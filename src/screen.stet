@@ -178,8 +178,9 @@ pub fn draft(board: Match, number: Int, signal: Signal) -> List<Text> {
 }
 
 pub table draft_refusal(reason: DraftRefusal) -> Text {
-  :no_wink  => "None of your winks is in that signal, so it wasn't drafted."
-  :too_many => "You've made all {max_drafts} drafts. Send one, or any other signal."
+  :no_wink       => "None of your winks is in that signal, so it wasn't drafted."
+  :too_many      => "You've made all {max_drafts} drafts. Send one, or any other signal."
+  :no_such_draft => "You have no such draft."
 }
 
 pub table refusal(reason: Refusal) -> Str {

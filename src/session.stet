@@ -255,10 +255,16 @@ fn Session.obey(edit self, command: Command) -> List<Text> {
     else => {}
   }
 
-  lines = screen.news(play(edit game, command))
+  move: Command = if command is :send_draft(number) {
+    :send(:typed(@drafts.numbered(game.board, number)))
+  } else {
+    command
+  }
+
+  lines = screen.news(play(edit game, move))
 
   // Every move but a guess ends the turn or changes the code.
-  if command is not :guess(_) { @drafts.clear() }
+  if move is not :guess(_) { @drafts.clear() }
 
   has_nothing_left = game.board.phase is :finished and game.board.is_guessed(:rivals)
   lines + [""] + if has_nothing_left { @close() } else { @prompt() }
@@ -332,6 +338,7 @@ fn play(edit game: Game, command: Command) -> List<Event> {
     :send(:typed(signal)) => game.send(signal)
     :change(choice) => [game.change_code(code_for(choice))]
     :guess(winks) => [game.guess(Code(winks))]
+    :send_draft(_) => panic("a draft is sent as its flickers")
     :agree(_) | :try_out(_) | :study(_) | :draft(_) | :list_drafts | :look | :help | :quit =>
       panic("that isn't a move")
   }
