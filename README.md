@@ -25,6 +25,9 @@ or `random`. Then:
 | `amber`, or `a` | signal that comet in random decoys, or on the rivals' turn, race them to it |
 | `amber *..*` | signal it, with decoys of your choice somewhere in the signal |
 | `..**.*...*` | send exactly these flickers |
+| `draft amber`, `draft amber *..*`, `draft ..**.*...*` | see how a signal would look to the rivals, for free, without sending it |
+| `drafts`, or `draft` | list this turn's drafts |
+| `send 2` | send that draft |
 | `study`, `study mine` | see a team's signals, and the winks that still fit them |
 | `try **** .... *.*.` | read the rivals' signals by a supposed code, for free |
 | `guess **** .... *.*.` | name their code, for +6 points if it's right and -2 if not |
@@ -34,6 +37,21 @@ or `random`. Then:
 Your other winks make good decoys, as long as they come after the real one. Once the rivals are on
 to you, risk a cheap comet or pay for a new code. And once you know theirs, you can take the prize
 for naming it, or keep quiet and take their comets until they notice.
+
+### Drafts
+On your turn you can compare up to six signals before you send one:
+
+    Draft 2  *...[*..*].*  means Beryl, worth 4
+      Codes that fit read it as Amber 8, Beryl 5, Coral 60. Misleading.
+
+These are the codes that `study mine` counts, each under the comet that it reads in the draft. A
+draft is *Misleading* if another comet has more codes than yours, *Even* if yours ties for the most,
+and otherwise *Plain*. The counts are odds, and no promise of where the rivals will go. Your own
+comet's count is how many codes will still fit once you send it, and a third line warns you if the
+rivals will then guess at your code.
+
+Drafting a comet again gives a different signal, while there is one. Sending any signal clears the
+drafts, and so does a paid change of code.
 
 ## What's proved
 Each proof is about the calls that return, so none of them rules out a crash.

@@ -33,6 +33,9 @@ pub const help = """
     amber             signal a comet, in random decoys (a, b and c work too)
     amber *..* ***    the same, with decoys of your choice somewhere in it
     ..**.*...*        send exactly these ten flickers (1 and 0 work too)
+    draft amber       see how any such signal would look, free, {max_drafts} times a turn
+    drafts            list this turn's drafts
+    send 2            send a draft, by its number
   On theirs
     amber             race the rivals to this comet
   At any time
@@ -46,6 +49,9 @@ pub const help = """
   A partner follows the first wink in a signal, so later winks make good decoys.
   A wink that's buried deep is harder to chase, but it shows that nothing before
   it is a wink. A change of code is public, and makes the old signals useless.
+
+  A draft counts the codes that fit your signals, by the comet that each reads.
+  Those counts are odds, and no promise of where the rivals will go.
   """
 
 const help_has_price = help.contains("It costs {change_cost} points")
@@ -81,7 +87,7 @@ fn signal_prompt(board: Match) -> List<Text> {
     )
     + [
       "{exposure(board)} A change costs {change_cost} points.",
-      "Your signal? (a comet, or ten flickers)",
+      "Your signal? (a comet, ten flickers, or draft)",
     ]
 }
 

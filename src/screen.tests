@@ -12,7 +12,7 @@ test "the player's turn shows the code, the worths and the price of a change" {
     "  Beryl  *..*  worth 2",
     "  Coral  .*.*  worth 1",
     "Your code is fresh. A change costs 5 points.",
-    "Your signal? (a comet, or ten flickers)",
+    "Your signal? (a comet, ten flickers, or draft)",
   ]
 }
 
@@ -43,4 +43,12 @@ test "a race shows where the player's wink was, but not the rivals'" {
   ]
   expect tell(:raced(:rivals, Race { ..race, winner: :rivals }))
     == ["You wait at Coral, but they claim Amber. They gain 3."]
+}
+
+test "the help explains drafts, and fits the screen" {
+  for phrase in ["draft amber", "drafts", "send 2", "odds, and no promise of where the rivals"] {
+    expect help.contains(phrase)
+  }
+
+  expect help.lines().all(line => line.size <= 80)
 }
