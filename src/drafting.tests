@@ -1,5 +1,8 @@
 // Drafts signals as a player would, a line at a time.
+import ./codes { Comet }
+import ./flickers { Signal, show }
 import ./game { Settings }
+import ./rivals { Level }
 import ./screen
 import ./session { Session }
 
@@ -232,4 +235,79 @@ test "each turn has fresh drafts, even for a player who only sends typed flicker
   }
 
   expect seen.size == 6
+}
+
+test "every draft that's sent does what it said" (seed: Int, level: Level, comets: [Comet; 16]) {
+  set_time_limit(120s)
+  var talk = Session(Settings { seed, rounds: comets.size, level })
+  _ = talk.say("random")
+  for comet in comets {
+    draft = talk.respond("draft {comet.name}")
+    news = talk.respond("send 1")
+    expect draft[0].contains("means {comet.title}, worth ")
+    expect news[1] == "Your partner reads  {draft[0][9..21]}  and sets off for {comet.title}."
+    expect news[2].ends_with(" gain {draft[0].last_bytes(1)}.")
+    expect (draft.size == 3)
+      == (news[3].starts_with("The rivals guess") or news[3].starts_with("The rivals have cracked"))
+
+    (_, some(rest)) = draft[1].cut_text("{comet.title} ") else panic("each comet has a count")
+    count = rest.cut(' ').0.trim_chars(ascii_set(",."))
+    page = talk.say("study mine").replace("Only ", "").replace("one code fits", "1 codes fit")
+    expect page.contains("\n{count} codes fit")
+    _ = talk.say("a")
+  }
+}
+
+type Digit = Int where 0 <= it <= 7
+
+type Step =
+  | draft(Comet)
+  | draft_six(Comet)
+  | draft_flickers(Signal)
+  | list
+  | send_draft(Digit)
+  | pick(Comet)
+  | change
+  | guess
+  | study
+
+table line_for(step: Step) -> Text {
+  :draft(comet) or :draft_six(comet) => "draft {comet.name}"
+  :draft_flickers(signal)            => "draft {show(signal)}"
+  :list                              => "drafts"
+  :send_draft(number)                => "send {number}"
+  :pick(comet)                       => comet.name
+  :change                            => "change random"
+  :guess                             => "guess **** .... *.*."
+  :study                             => "study mine"
+}
+
+test "a match is the same with its drafting taken out" (
+  seed: Int,
+  level: Level,
+  steps: [Step; 40],
+) {
+  set_time_limit(120s)
+  settings = Settings { seed, rounds: 4, level }
+  var drafter = Session(settings), plain = Session(settings)
+  expect drafter.say("random") == plain.say("random")
+  for step in steps {
+    line = line_for(step)
+    match step {
+      :draft(_) | :draft_flickers(_) | :list => _ = drafter.say(line)
+      :draft_six(_) => for _ in 0..6 { _ = drafter.say(line) }
+      :send_draft(number) => {
+        listed = drafter.respond("drafts")
+        reply = drafter.say(line)
+        if listed.first_where(row => row.starts_with("Draft {number} ")) is some(heading) {
+          expect reply == plain.say(flickers_in(heading))
+        } else {
+          expect reply == if listed[0] == out_of_turn { out_of_turn } else { no_such_draft }
+        }
+      }
+      :pick(_) | :change | :guess | :study => expect drafter.say(line) == plain.say(line)
+    }
+  }
+
+  expect drafter.say("quit") == plain.say("quit")
 }

@@ -16,6 +16,7 @@ type Extra =
   | study_mine
   | trial(Code)
   | lucky_trial
+  | draft(Comet)
   | nonsense
   | typo
 
@@ -162,6 +163,30 @@ fn audit_exposure(code: CodeTale, sentence: Str) {
   }
 }
 
+// Checks the rows under a draft, by the codes that would fit if it led to each comet.
+fn audit_draft(code: CodeTale, heading: Str, rows: [Str]) {
+  signal = heading[9..21].replace("[", "").replace("]", "")
+  counts = Comet.all.map(
+    comet => fitting_codes(CodeTale { ..code, claims: code.claims + [(signal, comet.title)] }).size
+  )
+
+  meant = Comet.all.find_where(comet => heading.contains(comet.title)) else panic("no comet")
+  best_other = max(counts[(meant + 1) % 3], counts[(meant + 2) % 3])
+  verdict = match (counts[meant] - best_other).sign() {
+    -1 => "Misleading"
+    0 => "Even"
+    else => "Plain"
+  }
+
+  expect rows[0]
+    == "  Codes that fit read it as Amber {counts[0]}, Beryl {counts[1]}, Coral {counts[2]}. {verdict}."
+  if counts[meant] <= 2 and code.fate == "never guessed" {
+    expect rows[1..] == ["  If you send it, the rivals will guess at your code."]
+  } else {
+    expect rows.size == 1
+  }
+}
+
 fn follow(lines: [Str]) -> (Tale, Tale) {
   var ours = Tale {}, theirs = Tale {}, round = 1, typed = ""
   for at, line in lines {
@@ -197,6 +222,10 @@ fn follow(lines: [Str]) -> (Tale, Tale) {
 
     if line.starts_with("That code fits") or line.starts_with("That can't be") {
       expect line.starts_with("That code fits") == fits(winks_in(typed), theirs.present_code())
+    }
+
+    if line.starts_with("Draft ") {
+      audit_draft(ours.present_code(), line, leading_rows(lines[at + 1..]))
     }
 
     if line.starts_with("Your sun flickers") { ours.note_signal(line.last_bytes(10)) }
@@ -244,6 +273,7 @@ fn line_for(extra: Extra, talk: Session) -> Text {
     :study_mine => "study mine"
     :trial(code) => "try {notebook.show_code(code)}"
     :lucky_trial => "try {notebook.show_code(game.board.code(:rivals))}"
+    :draft(comet) => "draft {comet.name}"
     :nonsense => "send .........."
     :typo => "change"
   }
@@ -338,4 +368,13 @@ test "and for one in which the player asks about new signals, and quits under on
   })
 
   expect audit_match(seed, level, 12, none, turns).contains("(or study)\n> done")
+}
+
+test "and for one in which the player drafts on every turn" {
+  turns =
+    List.filled_by(60, at => Turn { extra: :draft(Comet.all[at % 3]), comet: Comet.all[at % 3] })
+
+  // With seed 1, a signal that wasn't drafted gives the code away before any draft would.
+  seed = each(1..4)
+  expect audit_match(seed, :keen, 30, none, turns).contains("If you send it") == (seed != 1)
 }
