@@ -60,6 +60,7 @@ fn parse_words(words: [Str]) -> Command {
   claim if succeeds {
     match result {
       :send(choice) => spell_signal(sending, choice)
+      :draft(choice) => words[0] == "draft" and spell_signal(words[1..], choice)
       :agree(:typed(winks)) => spell_code(words, winks)
       :change(:typed(winks)) => words[0] == "change" and spell_code(words[1..], winks)
       :change(:random) => words == ["change", "random"]

@@ -61,7 +61,7 @@ pub fn bury(code: Code, comet: Comet, edit dice: Rng) -> Signal {
   bury_with(code, comet, [], edit dice) else panic("a signal can always begin with the wink")
 }
 
-fn has_run(signal: Signal, run: [Flicker]) -> Bool {
+pub fn has_run(signal: Signal, run: [Flicker]) -> Bool {
   claim result == any start in 0..=signal.size - run.size { signal[start..start + run.size] == run }
 
   for start in 0..=signal.size - run.size {

@@ -17,12 +17,30 @@ pub type DraftRefusal = no_wink | too_many | no_such_draft
 // This turn's drafts, in the order that they were made. They have their own dice, or drafting would
 // change the match's later rolls.
 pub type Drafts { pub readonly signals: List<Signal> = [], dice: Rng }
+  claim @signals.size <= max_drafts and @signals.all_distinct(signal => signal)
 
 // The game has the streams from -1 up.
 pub fn Drafts.new(seed: Int) -> Drafts { Drafts { dice: random.stream(seed, -2) } }
 
 // Returns the draft's position, which is its old one if it's been drafted before.
 pub fn Drafts.add(edit self, board: Match, choice: SignalChoice) -> Int {
+  claim if fails { identical(self, old self) }
+
+  // A draft keeps its number, and only a new one uses a number up.
+  claim if succeeds {
+    0 <= result < @signals.size
+      and (identical(self, old self) or @signals == old @signals + [@signals[result]])
+  }
+
+  // The draft is the one that was asked for.
+  claim if succeeds {
+    match choice {
+      :typed(signal) => @signals[result] == signal
+      :buried(comet, runs) => board.code(:player).comet_for(@signals[result]) == comet
+        and every run in runs { decoys.has_run(@signals[result], run) }
+    }
+  }
+
   check_turn(board)
   match choice {
     :typed(signal) => @add_signal(board.code(:player), signal)

@@ -26,6 +26,13 @@ pub type Session {
     current.board.phase is :signaling(:player) | :chasing(:rivals, _) | :finished
   }
 
+  // Every draft could be sent right now.
+  claim every signal in @drafts.signals {
+    @game is some(current)
+      and current.board.phase == :signaling(:player)
+      and current.board.code(:player).read(signal) is not none
+  }
+
 pub fn Session.new(settings: Settings) -> Session {
   claim result.game is none and not result.is_over
 
@@ -236,6 +243,13 @@ fn Session.prompt(self) -> List<Text> {
 }
 
 fn Session.obey(edit self, command: Command) -> List<Text> {
+  // A signal or a paid change clears the drafts, and a guess leaves them alone.
+  claim if succeeds and command is :pick(_) | :send(_) | :send_draft(_) | :change(_) {
+    @drafts.signals.is_empty()
+  }
+
+  claim if command is :guess(_) { identical(@drafts, old @drafts) }
+
   match command {
     :help => return [screen.help]
     :look => return @prompt()
@@ -271,6 +285,8 @@ fn Session.obey(edit self, command: Command) -> List<Text> {
 }
 
 fn Session.start(edit self, command: Command) -> List<Text> {
+  proved require @game is none
+
   :agree(choice) = command else return @prompt()
   @game = Game(@settings, code_for(choice))
   [""] + @prompt()
