@@ -1,5 +1,5 @@
 // The whole conversation: a line from the player goes in, and lines for the player come out.
-part proofs/fair_price, proofs/secret_code
+part proofs/fair_price, proofs/secret_code, proofs/traceless_drafts
 
 import ./codes { Ambiguous, Code }
 import ./commands { CodeChoice, Command, Typo }
@@ -54,6 +54,23 @@ spec fn is_question(line: Str) -> Bool {
   if commands.parse(line) returns command {
     command is :study(_) | :try_out(_) | :agree(_) | :look | :help
   }
+}
+
+// The move that a command asks for. Sending a draft is the same move as typing its flickers.
+spec fn move_for(talk: Session, command: Command) -> Command? {
+  match command {
+    :pick(_) | :send(_) | :chase(_) | :change(_) | :guess(_) => command
+    :send_draft(number) if 1 <= number <= talk.drafts.signals.size =>
+      :send(:typed(talk.drafts.signals[number - 1]))
+    else => none
+  }
+}
+
+// This is `play` in a form that a claim can call.
+fn after_move(before: Game, move: Command) -> Game {
+  var after = before
+  _ = play(edit after, move)
+  after
 }
 
 pub fn Session.opening(self) -> List<Text> { [screen.welcome, ""] + @prompt() }
@@ -243,6 +260,18 @@ fn Session.prompt(self) -> List<Text> {
 }
 
 fn Session.obey(edit self, command: Command) -> List<Text> {
+  // What a move does depends on the game alone, and not on the drafts.
+  claim if old @game is some(was) and move_for(old self, command) is some(asked) {
+    if after_move(was, asked) returns after {
+      succeeds
+        and identical(@game, some(after))
+        and @is_over
+          == (old @is_over or (after.board.phase is :finished and after.board.is_guessed(:rivals)))
+    } else {
+      fails and identical(self, old self)
+    }
+  }
+
   // A signal or a paid change clears the drafts, and a guess leaves them alone.
   claim if succeeds and command is :pick(_) | :send(_) | :send_draft(_) | :change(_) {
     @drafts.signals.is_empty()
