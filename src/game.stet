@@ -107,6 +107,7 @@ pub fn Game.send(edit self, signal: Signal) -> List<Event> {
   claim if succeeds {
     result[0] is :raced(:player, race)
       and race.signal == signal
+      and race.worth == (old @board).worths(:player)[Int(race.reading.comet)]
       and (old @board).code(:player).read(signal) == race.reading
       and @board.sightings(:player)
         == (old @board).sightings(:player) + [Sighting { signal, claimed: race.reading.comet }]
@@ -133,6 +134,10 @@ pub fn Game.send(edit self, signal: Signal) -> List<Event> {
       } else {
         rivals.guess(@board.sightings(:player))
       }
+  }
+
+  claim if succeeds {
+    (named_code(result) is not none) == result.any(event => event is :guessed(:rivals, _, _))
   }
 
   // No points move, and the rivals take no new code, without the player being told.

@@ -260,6 +260,19 @@ fn Session.prompt(self) -> List<Text> {
 }
 
 fn Session.obey(edit self, command: Command) -> List<Text> {
+  // The reply to drafting is just the drafts, under the numbers by which they're sent.
+  claim every Drafts.add(_, board, choice) returned at {
+    command == :draft(choice)
+      and @game is some(now)
+      and now.board == board
+      and succeeds
+      and result == screen.draft(board, at + 1, @drafts.signals[at])
+  }
+
+  claim if succeeds and command is :list_drafts and @game is some(now) {
+    result == screen.draft_list(now.board, @drafts.signals)
+  }
+
   // What a move does depends on the game alone, and not on the drafts.
   claim if old @game is some(was) and move_for(old self, command) is some(asked) {
     if after_move(was, asked) returns after {
