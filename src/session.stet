@@ -5,7 +5,7 @@ import ./codes { Ambiguous, Code }
 import ./commands { CodeChoice, Command, Typo }
 import ./decoys { NoRoomForDecoys }
 import ./drafts { DraftRefusal, Drafts }
-import ./flickers { Wink }
+import ./flickers { Signal, Wink }
 import ./game { Event, Game, Settings }
 import ./notebook
 import ./referee { Match, Refusal, Side }

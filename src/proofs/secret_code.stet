@@ -65,3 +65,26 @@ pub fn answer_hides_code(edit one: Session, edit other: Session, line: Str) -> B
   proof study_hides_code(board, other_board, :rivals)
   one.respond(line) == other.respond(line)
 }
+
+// The reply to `draft` is just these lines, as `obey` claims. A Match has no dice of the rivals'.
+pub proof fn draft_hides_code(one: Match, other: Match, number: Int, signal: Signal) {
+  require same_for_player(one, other)
+
+  claim screen.draft(one, number, signal) == screen.draft(other, number, signal)
+}
+
+// The partner picks the same draft in both matches, or it's refused in both.
+pub fn drafting_hides_code(
+  earlier: Drafts,
+  one: Match,
+  other: Match,
+  choice: commands.SignalChoice,
+) -> ProofOnly<Bool> fails nothing {
+  proved require same_for_player(one, other)
+  claim result
+
+  var first = copy earlier, second = copy earlier
+  at = some(first.add(one, choice)) catch _ { none }
+  other_at = some(second.add(other, choice)) catch _ { none }
+  proof_only(at == other_at and identical(first, second))
+}
