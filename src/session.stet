@@ -190,6 +190,13 @@ pub fn Session.respond(edit self, line: Str) -> List<Text> uses nothing {
     result == answer
   }
 
+  // So is the prompt to `look`, and the help to `help`.
+  claim if old @game is some(was) and commands.parse(line) returns :look {
+    result == screen.prompt(was.board)
+  }
+
+  claim if commands.parse(line) returns :help { result == [screen.help] }
+
   // The reply to a move says nothing more than this, until the match is over.
   claim every play(played, _) returned events {
     @is_over or result == screen.news(events) + [""] + screen.prompt(played.board)
@@ -273,6 +280,12 @@ fn Session.obey(edit self, command: Command) -> List<Text> {
     result == screen.draft_list(now.board, @drafts.signals)
   }
 
+  // Drafting changes nothing but the drafts.
+  claim if command is :draft(_) | :list_drafts | :send_draft(_)
+      and move_for(old self, command) is none {
+    identical(self, Session { ..old self, drafts: @drafts })
+  }
+
   // What a move does depends on the game alone, and not on the drafts.
   claim if old @game is some(was) and move_for(old self, command) is some(asked) {
     if after_move(was, asked) returns after {
@@ -301,22 +314,9 @@ fn Session.obey(edit self, command: Command) -> List<Text> {
 
   edit game = @game else return @start(command)
   if consult(game.board, command) is some(answer) { return answer }
+  if draft(edit @drafts, game.board, command) is some(shown) { return shown }
 
-  match command {
-    :draft(choice) => {
-      at = @drafts.add(game.board, choice)
-      return screen.draft(game.board, at + 1, @drafts.signals[at])
-    }
-    :list_drafts => return screen.draft_list(game.board, @drafts.list(game.board))
-    else => {}
-  }
-
-  move: Command = if command is :send_draft(number) {
-    :send(:typed(@drafts.numbered(game.board, number)))
-  } else {
-    command
-  }
-
+  move = with_flickers(command, @drafts, game.board)
   lines = screen.news(play(edit game, move))
 
   // Every move but a guess ends the turn or changes the code.
@@ -386,6 +386,32 @@ fn study(board: Match, side: Side) -> List<Text> {
   if on_its_way is some(signal) { lines.push("Their sun flickers  {flickers.show(signal)}") }
 
   lines
+}
+
+// Answers a command that makes a draft or lists them.
+fn draft(edit drafted: Drafts, board: Match, command: Command) -> List<Text>? {
+  claim if command is :draft(_) | :list_drafts {
+    if succeeds { result is not none }
+  } else {
+    succeeds and result is none and identical(drafted, old drafted)
+  }
+
+  match command {
+    :draft(choice) => {
+      at = drafted.add(board, choice)
+      screen.draft(board, at + 1, drafted.signals[at])
+    }
+    :list_drafts => screen.draft_list(board, drafted.list(board))
+    else => none
+  }
+}
+
+// Puts a draft's flickers in place of its number.
+fn with_flickers(command: Command, drafted: Drafts, board: Match) -> Command {
+  claim if command is not :send_draft(_) { succeeds and result == command }
+
+  :send_draft(number) = command else return command
+  :send(:typed(drafted.numbered(board, number)))
 }
 
 fn play(edit game: Game, command: Command) -> List<Event> {

@@ -63,7 +63,22 @@ pub fn answer_hides_code(edit one: Session, edit other: Session, line: Str) -> B
   proof prompt_hides_code(board, other_board)
   proof study_hides_code(board, other_board, :player)
   proof study_hides_code(board, other_board, :rivals)
-  one.respond(line) == other.respond(line)
+  reply = one.respond(line)
+  other_reply = other.respond(line)
+
+  // Taking each kind of question by itself keeps the search short.
+  prove if commands.parse(line) returns :study(_) { reply == other_reply }
+  prove if commands.parse(line) returns :agree(_) { reply == other_reply }
+  prove if commands.parse(line) returns :try_out(winks) and not codes.is_ambiguous(winks) {
+    reply == other_reply
+  }
+
+  prove if commands.parse(line) returns :try_out(winks) and codes.is_ambiguous(winks) {
+    reply == other_reply
+  }
+
+  prove if not (commands.parse(line) returns _) { reply == other_reply }
+  reply == other_reply
 }
 
 // The reply to `draft` is just these lines, as `obey` claims. A Match has no dice of the rivals'.
