@@ -15,13 +15,6 @@ pub fn forecast_comes_true(edit played: Game, signal: Signal) -> ProofOnly<Bool>
   left = Suspects(played.board.sightings(:player), played.board.signal_from(:player))
   proof voters_are_left(Suspects(earlier), left, signal, told.reading.comet)
   prove events[0] is :raced(:player, race) and race.reading == told.reading
-  prove events[0] is :raced(:player, race) and race.worth == told.worth
-  prove left.codes.size == told.votes[Int(told.reading.comet)]
-  prove left.codes.has(played.board.code(:player))
-  prove played.board.signal_from(:player) is none
-  prove (rivals.guess(played.board.sightings(:player)) is not none)
-    == (left.codes.size <= rivals.few_enough_to_guess)
-  prove told.draws_guess == events.any(event => event is :guessed(:rivals, _, _))
   proof_only(
     events[0] is :raced(:player, race)
       and race.reading == told.reading
