@@ -30,7 +30,9 @@ pub fn bury_with(
     invariant if decoys.is_empty() and taken.is_empty() { not depths[..at].has(0) }
 
     fitting = all_signals.filter(
-      signal => depth_in(signal, code, comet, decoys) == depth and not taken.has(signal)
+      signal => code.read(signal)?.place == depth
+        and would_do(signal, code, comet, decoys)
+        and not taken.has(signal)
     )
 
     // If no other depth will do, the wink can go at the very start.
@@ -41,12 +43,9 @@ pub fn bury_with(
   none
 }
 
-// Where the comet's wink is, if the signal means that comet and has all the decoys.
-pub fn depth_in(signal: Signal, code: Code, comet: Comet, decoys: [List<Flicker>]) -> Int? {
-  reading = try code.read(signal)
-  if reading.comet != comet or not decoys.all(decoy => has_run(signal, decoy)) { return none }
-
-  reading.place
+// The signal means this comet, and has all the decoys.
+pub fn would_do(signal: Signal, code: Code, comet: Comet, decoys: [List<Flicker>]) -> Bool {
+  code.comet_for(signal) == comet and decoys.all(decoy => has_run(signal, decoy))
 }
 
 proof fn can_open_a_signal(code: Code, comet: Comet) {

@@ -64,7 +64,7 @@ fn Drafts.add_comet(edit self, code: Code, comet: Comet, runs: [List<Flicker>]) 
   // The rolls only count if a new draft is made.
   var dice = @dice
   signal = decoys.bury_with(code, comet, runs, edit dice, taken: @signals) else {
-    return @signals.find_where(drafted => decoys.depth_in(drafted, code, comet, runs) is not none)
+    return @signals.find_where(drafted => decoys.would_do(drafted, code, comet, runs))
       else fail NoRoomForDecoys {}
   }
 
