@@ -102,12 +102,25 @@ Each proof is about the calls that return, so none of them rules out a crash.
 - `try` ends with "That code fits every claim so far." for a code that fits the rivals, and with
   "That can't be their code." for any other that isn't ambiguous.
 
+**Drafts**
+- A draft has the flickers that you typed, or means the comet that you named and has all your
+  decoys. There are never more than six, no two are alike, and each could be sent right now. A
+  signal or a paid change clears them, and a guess, a question or a refused line leaves them alone.
+- If you send a draft, your partner flies to the comet that was worked out for it, for that worth.
+  That comet's count is the number of codes that `study mine` then works from, and the rivals guess
+  exactly when the draft called for a warning.
+- Drafting and listing change nothing in the match or its dice. No other move's effect on those
+  depends on your drafts, and sending a draft has the same effect as typing its flickers.
+- The draft that your partner picks, whether it's refused, and the lines that show it are the same
+  whatever the rivals' code, sky and dice are, so long as you've seen the same match.
+
 ### Where the proofs stop
 - They begin once a line is split into words and recognized as a command. The words of a code, a
   signal or its decoys are proved to spell its flickers, but that each command is recognized is only
   tested.
 - They end at the lines of a reply. That main.stet prints those and nothing else is only tested, and
-  so is how a code, the comets' worths, or the notebook's list and count of codes, is written out.
+  so is how a code, the comets' worths, a draft, the list of drafts, or the notebook's list and
+  count of codes, is written out.
 - The rivals' blindness is proved a move at a time, for each kind of move that there is today
   (src/proofs/blind_rivals.stet).
 - The dice are ordinary random numbers, so whoever knows the seed can work out the rivals' code. A
@@ -119,6 +132,10 @@ Every code that can be typed is tried, at the start and as a change. Whole match
 their printed text alone: the scores, the "codes fit" counts, the codes and winks that `study` lists
 and the winks' order, the verdicts of `try`, and the codes, counts and moments in the closing
 report. On generated signals, the notebook's page offers every code that fits.
+
+Those audits also check a draft's three counts, its last word and its warning. Generated matches are
+replayed with their drafting taken out, to test that every other reply has the same text. When a
+draft is refused and with what words, and which one is shown again, are tested by examples.
 
 The rest of the wording is tested by examples. So is it that decoys which fit are accepted, that a
 seed repeats a match, that your random code is unrelated to the rivals', and how well each level
