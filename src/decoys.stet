@@ -30,8 +30,10 @@ pub fn bury_with(
     invariant if decoys.is_empty() and taken.is_empty() { not depths[..at].has(0) }
 
     fitting = all_signals.filter(
-      signal => code.read(signal)?.place == depth
-        and would_do(signal, code, comet, decoys)
+      signal => code.read(signal) is some(reading)
+        and reading.comet == comet
+        and reading.place == depth
+        and decoys.all(decoy => has_run(signal, decoy))
         and not taken.has(signal)
     )
 
@@ -41,11 +43,6 @@ pub fn bury_with(
   }
 
   none
-}
-
-// The signal means this comet, and has all the decoys.
-pub fn would_do(signal: Signal, code: Code, comet: Comet, decoys: [List<Flicker>]) -> Bool {
-  code.comet_for(signal) == comet and decoys.all(decoy => has_run(signal, decoy))
 }
 
 proof fn can_open_a_signal(code: Code, comet: Comet) {

@@ -64,13 +64,17 @@ fn Drafts.add_comet(edit self, code: Code, comet: Comet, runs: [List<Flicker>]) 
   // The rolls only count if a new draft is made.
   var dice = @dice
   signal = decoys.bury_with(code, comet, runs, edit dice, taken: @signals) else {
-    return @signals.find_where(drafted => decoys.would_do(drafted, code, comet, runs))
+    return @signals.find_where(drafted => would_do(drafted, code, comet, runs))
       else fail NoRoomForDecoys {}
   }
 
   at = @add_signal(code, signal)
   @dice = dice
   at
+}
+
+fn would_do(signal: Signal, code: Code, comet: Comet, runs: [List<Flicker>]) -> Bool {
+  code.comet_for(signal) == comet and runs.all(run => decoys.has_run(signal, run))
 }
 
 pub fn Drafts.list(self, board: Match) -> List<Signal> {
