@@ -10,18 +10,22 @@ None.
 4. A change either costs the announced points, or is refused and leaves everything as it was. A code
    changes in no other way.
 5. A comet's points go to one team, once. A move that's refused costs nothing.
-6. My notebook counts a code exactly when it explains every claim since the rivals' last change and
-   has a wink in any signal of theirs that's on its way. So it never rules out their real code.
+6. My notebook counts a code exactly when it explains every claim since the rivals' last change, has
+   a wink in any signal of theirs that's on its way, and isn't crossed off. It never rules out their
+   real code.
 7. The closing report shows the scores, every code, and the true moment that each was guessed.
 8. Until I guess the rivals' code or the match ends, I'm told nothing of it but their flickers,
    their claims, and whether my guesses are right. (But see the rule on seeds, below.)
-9. The notebook tells me nothing that I couldn't work out from what's public.
+9. The notebook tells me nothing that I couldn't work out from what's public and my own guesses.
 10. Drafting leaves no trace. Take the drafting and listing out of a match, type each sent draft's
     flickers instead, and every other move and question gets the same reply, random ones too.
 11. A draft tells the truth. If I send it, my partner flies to the comet shown, for the worth shown,
     and that comet's count is what `study mine` then gives. The rivals guess after it exactly when I
     was warned.
 12. A draft tells me nothing of the rivals' code or their luck.
+13. I never pay twice to learn the same thing. My wrong guess crosses that code off, and guessing a
+    crossed-off code is refused for free.
+14. `study`, `try` and `guess` agree on which codes are crossed off.
 
 ## Other rules
 - A code is ambiguous only if two comets share a wink. Every wink is four flickers long and a
@@ -47,6 +51,8 @@ None.
 - The player may guess at any time and as often as they like, even after the last race. Each code
   pays its prize once. After the last race, the match ends at once if their code is guessed.
 - A guess or a trial of an ambiguous code is refused for free.
+- A code stays crossed off until the rivals change theirs, even past a right guess or a change of the
+  player's. Then the list starts again, since their new code could be one that was on it (rule 6).
 - The rivals guess once a round, when at most two codes fit, and pay for a wrong guess as the player
   does.
 - The rivals use the verdict on a guess only to stop guessing a code that they've got right. They
@@ -55,6 +61,7 @@ None.
   (ruthless) comets in a row, if they have at least three signals left.
 - The report's "after N signals" counts those that had been claimed, and not one still on its way.
 - The report's "codes still fit" for a team's present code is the count that `study` or `study mine`
-  gives, so it does go by a signal that's on its way.
+  gives, so it does go by a signal that's on its way. For an earlier code of the rivals', it leaves
+  out the codes that were crossed off while they had that one.
 - `study` says "any" for a comet while all 16 winks are possible, even if some are likelier.
 - The end of the input acts as `quit`. A match that's left early has its report, but no winner.
