@@ -1,4 +1,5 @@
-// The rules of a match, which are the same for both teams. Nothing else can change a score.
+// The rules of a match, which are the same for both teams, except that only the player's wrong
+// guesses are crossed off. Nothing else can change a score.
 import ./codes { Code, Comet, Reading }
 import ./flickers { Signal }
 import ./sky { Worth }
@@ -22,7 +23,13 @@ pub type Rounds = Int where it >= 1, "must be at least 1"
 // A round is the player's signal and the rivals' chase, and then the other way around.
 pub type Phase = signaling(sender: Side) | chasing(sender: Side, signal: Signal) | finished
 
-pub type Refusal = out_of_turn | no_wink | signal_on_its_way | no_signals_left | already_guessed
+pub type Refusal =
+  | out_of_turn
+  | no_wink
+  | signal_on_its_way
+  | no_signals_left
+  | already_guessed
+  | crossed_off
 
 // The moment that a code was guessed, and how many of its signals had been claimed by then.
 pub data Guessed { round: Int, signals_seen: Int }
@@ -34,6 +41,7 @@ pub type Era {
   pub readonly sightings: List<Sighting> = [],
   pub readonly losses_in_a_row: Int = 0,
   pub readonly guessed: Guessed? = none,
+  pub readonly crossed_off: List<Code> = [],  // The player's wrong guesses at it, in order.
 }
   // Every comet that a partner claimed is the one that the code names for that signal.
   claim every sighting in @sightings { @code.comet_for(sighting.signal) == sighting.claimed }
@@ -173,6 +181,9 @@ pub fn Match.is_guessed(self, side: Side) -> Bool { @team(side).era.guessed is n
 // What a team has shown in public since it took up its code.
 pub fn Match.sightings(self, side: Side) -> [Sighting] { @team(side).era.sightings }
 
+// The codes that the player has wrongly guessed for a team since it took up its code.
+pub fn Match.crossed_off(self, side: Side) -> [Code] { @team(side).era.crossed_off }
+
 // The team's signal, if it has one on its way.
 pub fn Match.signal_from(self, side: Side) -> Signal? {
   if @phase is :chasing(sender, signal) and sender == side { signal } else { none }
@@ -311,7 +322,7 @@ table has_signaled_this_round(side: Side, phase: Phase) -> Bool {
 pub fn Match.guess(edit self, guesser: Side, code: Code) -> Bool {
   spec before = old self
   spec target = before.team(guesser.other())
-  claim fails == (target.era.guessed is not none)
+  claim fails == (target.era.guessed is not none or target.era.crossed_off.has(code))
   claim if fails { identical(self, before) }
   claim is_same_moment(before, self)
   claim if succeeds {
@@ -331,16 +342,27 @@ pub fn Match.guess(edit self, guesser: Side, code: Code) -> Bool {
       }
   }
 
-  // Right or wrong, it leaves the code, its record and all the earlier codes alone.
-  claim Era { ..@team(guesser.other()).era, guessed: none } == Era { ..target.era, guessed: none }
+  claim @crossed_off(guesser.other())
+    == if succeeds and not result and guesser == :player {
+      target.era.crossed_off + [code]
+    } else {
+      target.era.crossed_off
+    }
+
+  // Right or wrong, it leaves the code, the rest of its record and all the earlier codes alone.
+  claim Era { ..@team(guesser.other()).era, guessed: none, crossed_off: [] }
+    == Era { ..target.era, guessed: none, crossed_off: [] }
   claim every side: Side { @team(side).past_eras == before.team(side).past_eras }
 
   edit era = @teams[Int(guesser.other())].era
   if era.guessed is not none { fail Refusal.already_guessed }
+  if era.crossed_off.has(code) { fail Refusal.crossed_off }
 
   is_right = code == era.code
   if is_right {
     era.guessed = Guessed { round: @round, signals_seen: era.sightings.size }
+  } else if guesser == :player {
+    era.crossed_off.push(code)
   }
 
   @teams[Int(guesser)].score += if is_right { guess_prize } else { -guess_penalty }

@@ -94,6 +94,25 @@ test "a wrong guess costs 2, and a right one wins 6, once" {
   expect game.guess(:player, code_of("****", "*.*.", "....")) fails :already_guessed
 }
 
+test "a crossed-off code is refused until the rivals change, and may then be the right one" {
+  var game = new_match()
+  other = code_of("*...", ".*..", "..*.")
+  expect not game.guess(:player, other)
+  game.play_round(:amber, :amber)
+  game.change_code(:player, other)
+  expect game.guess(:player, other) fails :crossed_off
+
+  game.change_code(:rivals, other)
+  expect game.crossed_off(:rivals).is_empty()
+  expect game.guess(:player, other)
+}
+
+test "the rivals' wrong guesses cross nothing off" {
+  var game = new_match()
+  expect not game.guess(:rivals, code_of("*...", ".*..", "..*."))
+  expect game.crossed_off(each(Side.all)).is_empty()
+}
+
 test "a new code can be guessed afresh, and the old one keeps its moment" {
   var game = new_match()
   expect game.guess(:rivals, game.code(:player))

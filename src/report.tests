@@ -52,7 +52,7 @@ test "the rivals can win, and a match can be drawn" {
   play_round(edit board, :beryl, :amber)
   expect not board.guess(:player, board.code(:player))
   expect closing(board)[1] == "You 2, Rivals 2. It's a draw."
-  expect not board.guess(:player, board.code(:player))
+  expect not board.guess(:player, code_of("**..", "*.*.", "...."))
   expect closing(board)[1] == "You 0, Rivals 2. The rivals win by 2."
 }
 

@@ -145,11 +145,12 @@ pub fn Session.respond(edit self, line: Str) -> List<Text> uses nothing {
       and named == comet
   }
 
-  // A guess at a code that's still secret is judged and paid, once.
+  // A new guess at a code that's still secret is judged and paid, once.
   claim if old @game is some(was)
       and not was.board.is_guessed(:rivals)
       and commands.parse(line) returns :guess(winks)
-      and not codes.is_ambiguous(winks) {
+      and not codes.is_ambiguous(winks)
+      and not was.board.crossed_off(:rivals).any(code => code.winks == winks) {
     is_right = winks == was.board.code(:rivals).winks
     @game is some(now)
       and now.board.is_guessed(:rivals) == is_right
