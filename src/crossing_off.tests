@@ -43,3 +43,18 @@ test "a code that never fitted is crossed off too" {
   expect talk.respond("guess **** .... *.*.")[0] == wrong
   expect talk.say("guess **** .... *.*.") == guessed_before
 }
+
+test "try reads the signals by a crossed-off code, and then rules it out" {
+  var talk = after_wrong_twin()
+  trial = talk.respond("try .*** *.** .*..")
+  expect trial.count(line => line.ends_with("as they claimed")) == 7
+  expect trial[7..]
+    == ["  *.[.***]....  means Amber (the new signal)", guessed_before, "That can't be their code."]
+  expect talk.respond("try .... *.** .*..")[8..] == ["That code fits every claim so far."]
+}
+
+test "try rules out a crossed-off code before any signal" {
+  var talk = usual_match()
+  _ = talk.say("guess **** .... *.*.")
+  expect talk.respond("try **** .... *.*.") == [guessed_before, "That can't be their code."]
+}

@@ -1,4 +1,5 @@
-// The player's aids to code breaking. They're made from what's public, so they can't leak a code.
+// The player's aids to code breaking. They're made from what's public and from the player's own
+// guesses, so they can't leak a code.
 import ./codes { Code, Comet, Reading }
 import ./flickers { Signal, all_winks, show, wink_size }
 import ./sleuth { Sighting, Suspects }
@@ -9,6 +10,8 @@ const winks_per_row = 10
 
 // With this few codes left, it's more use to see them whole.
 const few_codes = 4
+
+pub const guessed_before = "You've already guessed that, and it was wrong."
 
 pub fn show_code(code: Code) -> Text { code.winks.map(wink => show(wink)).join("  ") }
 
@@ -52,7 +55,12 @@ pub fn suspects(sightings: [Sighting], on_its_way: Signal?) -> List<Text> {
 }
 
 // Shows how a supposed code would have read each signal, and how it reads one that's on its way.
-pub fn trial(code: Code, sightings: [Sighting], on_its_way: Signal?) -> List<Text> {
+pub fn trial(
+  code: Code,
+  sightings: [Sighting],
+  on_its_way: Signal?,
+  crossed_off: [Code],
+) -> List<Text> {
   var lines = List<Text>()
   for sighting in sightings {
     agrees = code.comet_for(sighting.signal) == sighting.claimed
@@ -61,9 +69,10 @@ pub fn trial(code: Code, sightings: [Sighting], on_its_way: Signal?) -> List<Tex
   }
 
   if on_its_way is some(signal) { lines.push("  {describe(code, signal)} (the new signal)") }
+  if crossed_off.has(code) { lines.push(guessed_before) }
 
   lines.push(
-    if sleuth.fits(code, sightings, on_its_way) {
+    if sleuth.fits(code, sightings, on_its_way, crossed_off) {
       "That code fits every claim so far."
     } else {
       "That can't be their code."

@@ -74,12 +74,12 @@ test "no code that fits is left off the page, as the signals pile up" (code: Cod
 test "a trial shows where a supposed code goes wrong" {
   sightings = [seen("..**.*...*", :amber), seen("*..*......", :coral), seen("..........", :beryl)]
   code = code_of("**.*", "*..*", ".*.*")
-  expect trial(code, sightings, signal_of(".......*.*")) == [
+  expect trial(code, sightings, signal_of(".......*.*"), []) == [
     "  ..[**.*]...*  means Amber, as they claimed",
     "  [*..*]......  means Beryl, but they claimed Coral",
     "   ..........   has no wink, but they claimed Beryl",
     "  ......[.*.*]  means Coral (the new signal)",
     "That can't be their code.",
   ]
-  expect trial(code, sightings[..1], none).last() == "That code fits every claim so far."
+  expect trial(code, sightings[..1], none, []).last() == "That code fits every claim so far."
 }

@@ -195,5 +195,5 @@ pub table refusal(reason: Refusal) -> Str {
   :signal_on_its_way => "Your partner is still reading your last signal."
   :no_signals_left   => "There are no more signals to send, so your code stays."
   :already_guessed   => "You've guessed this code already."
-  :crossed_off       => "You've already guessed that, and it was wrong."
+  :crossed_off       => notebook.guessed_before
 }

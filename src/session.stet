@@ -367,8 +367,12 @@ fn consult(board: Match, command: Command) -> List<Text>? {
 
   match command {
     :study(side) => study(board, side)
-    :try_out(winks) =>
-      notebook.trial(Code(winks), board.sightings(:rivals), board.signal_from(:rivals))
+    :try_out(winks) => notebook.trial(
+      Code(winks),
+      board.sightings(:rivals),
+      board.signal_from(:rivals),
+      board.crossed_off(:rivals),
+    )
     :agree(_) => ["Put guess, try or change in front of a code."]
     else => none
   }

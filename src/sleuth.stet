@@ -17,24 +17,31 @@ pub fn explains(code: Code, sightings: [Sighting]) -> Bool {
 }
 
 // Nobody can send a signal without a wink, so one rules out codes even before it's claimed.
-pub fn fits(code: Code, sightings: [Sighting], on_its_way: Signal?) -> Bool {
-  if not explains(code, sightings) { return false }
+pub fn fits(code: Code, sightings: [Sighting], on_its_way: Signal?, crossed_off: [Code]) -> Bool {
+  if not explains(code, sightings) or crossed_off.has(code) { return false }
 
   signal = on_its_way else return true
   code.read(signal) is not none
 }
 
-// The codes that could have led to some sightings, and to any signal that's on its way.
+// The codes that could have led to some sightings, and to any signal that's on its way, apart from
+// those that are crossed off.
 pub type Suspects { pub readonly codes: List<Code> }
   // No code is listed twice, so counting the list counts the codes.
   claim has_no_repeats(@codes)
 
 pub spec fn has_no_repeats(list: [Code]) -> Bool { list.all_distinct(code => code) }
 
-pub fn Suspects.new(sightings: [Sighting], on_its_way: Signal? = none) -> Suspects {
-  claim every code: Code { result.codes.has(code) == fits(code, sightings, on_its_way) }
+pub fn Suspects.new(
+  sightings: [Sighting],
+  on_its_way: Signal? = none,
+  crossed_off: [Code] = [],
+) -> Suspects {
+  claim every code: Code {
+    result.codes.has(code) == fits(code, sightings, on_its_way, crossed_off)
+  }
 
-  Suspects { codes: all_codes().filter(code => fits(code, sightings, on_its_way)) }
+  Suspects { codes: all_codes().filter(code => fits(code, sightings, on_its_way, crossed_off)) }
 }
 
 fn all_codes() -> List<Code> {
