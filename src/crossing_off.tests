@@ -58,3 +58,96 @@ test "try rules out a crossed-off code before any signal" {
   _ = talk.say("guess **** .... *.*.")
   expect talk.respond("try **** .... *.*.") == [guessed_before, "That can't be their code."]
 }
+
+// The closing report's row for each code, the player's first.
+fn code_rows(report: [Text]) -> List<Text> {
+  report.filter(line => line.starts_with("  from round"))
+}
+
+test "study and the report leave out a crossed-off code" {
+  var talk = after_wrong_twin()
+  expect talk.respond("study").last_items(5) == [
+    "Only one code fits (Amber, Beryl, Coral):",
+    "  ....  *.**  .*..",
+    "Crossed off by your wrong guesses:",
+    "  .***  *.**  .*..",
+    "Their sun flickers  *..***....",
+  ]
+
+  report = talk.respond("quit")
+  expect report[1] == "You 31, Rivals 27."
+  expect code_rows(report)[1].ends_with("never guessed, though only it fit")
+}
+
+test "a refused guess crosses nothing off" {
+  var talk = usual_match()
+  expect talk.say("guess **** **** ....").starts_with("That code is ambiguous")
+  page = talk.say("study")
+  expect page.contains("\n3,360 codes fit") and not page.contains("Crossed off")
+}
+
+test "the list outlives a right guess, and takes no more" {
+  var talk = after_wrong_twin()
+  page = talk.say("study")
+  _ = talk.say("guess .... *.** .*..")
+  expect talk.say("guess **** .... *.*.") == "You've guessed this code already."
+  expect talk.say("study") == page
+}
+
+test "a wrong guess says nothing about the player's own code" {
+  var talk = usual_match()
+  _ = talk.say("guess **** .... *.*.")
+  page = talk.say("study")
+  expect page.contains("\n3,359 codes fit")
+  expect page.ends_with("\nCrossed off by your wrong guesses:\n  ****  ....  *.*.")
+
+  own_page = talk.say("study mine")
+  expect own_page.contains("\n3,360 codes fit") and not own_page.contains("Crossed off")
+  expect talk.say("draft ..**.*...*").ends_with("Amber 952, Beryl 952, Coral 952. Even.")
+}
+
+test "a wink goes with its last code, and wrong guesses are listed in order" {
+  var talk = usual_match("a a b a c a")
+  before = talk.say("study")
+  expect before.contains("\n132 codes fit") and amber_winks(before).ends_with("*..*")
+
+  for code in ["*..* .*.. **..", "**** .... *.*."] { _ = talk.say("guess {code}") }
+
+  expect talk.say("guess *..* .*.. .**.").contains("You -2, Rivals 15\n")
+  after = talk.say("study")
+  expect after.contains("\n130 codes fit") and not amber_winks(after).contains("*..*")
+  expect after.lines().last_items(4) == [
+    "Crossed off by your wrong guesses:",
+    "  *..*  .*..  **..",
+    "  ****  ....  *.*.",
+    "  *..*  .*..  .**.",
+  ]
+}
+
+// The rows of a page from `study` that have Amber's possible winks.
+fn amber_winks(page: Str) -> Str {
+  (_, some(rows)) = page.cut_text("likeliest first:\n") else panic("no winks are listed")
+  rows.cut_text("\n  Beryl").0
+}
+
+test "a wrong guess makes its winks less likely" {
+  var talk = usual_match("a a b a c a")
+  expect amber_winks(talk.say("study")).starts_with("  Amber  ....")
+  _ = talk.say("guess .... .*.. .**.")
+  page = talk.say("study")
+  expect page.contains("\n131 codes fit")
+  expect amber_winks(page).lines()[0]
+    == "  Amber  ...*  ..*.  .*.*  *...  *.*.  *.**  **.*  ....  ***.  ****"
+}
+
+test "codes are crossed off after the last race too" {
+  var talk = usual_match("a a", rounds: 1)
+  expect talk.say("study").contains("\n880 codes fit")
+  expect talk.respond("guess .... .*.. .**.")[0] == wrong
+  expect talk.say("guess .... .*.. .**.") == guessed_before
+
+  report = talk.respond("done")
+  expect report[1] == "You 2, Rivals 4. The rivals win by 2."
+  expect code_rows(report)[0].ends_with("never guessed (952 codes still fit)")
+  expect code_rows(report)[1].ends_with("never guessed (879 codes still fit)")
+}

@@ -29,12 +29,11 @@ pub fn signals(sightings: [Sighting]) -> List<Text> {
   })
 }
 
-pub fn suspects(sightings: [Sighting], on_its_way: Signal?) -> List<Text> {
-  found = Suspects(sightings, on_its_way)
+pub fn suspects(sightings: [Sighting], on_its_way: Signal?, crossed_off: [Code]) -> List<Text> {
+  found = Suspects(sightings, on_its_way, crossed_off)
   if found.codes.size <= few_codes {
     heading = if found.codes.size == 1 { "one code fits" } else { "{found.codes.size} codes fit" }
-    return ["Only {heading} (Amber, Beryl, Coral):"]
-      + found.codes.map(code => "  {show_code(code)}")
+    return ["Only {heading} (Amber, Beryl, Coral):"] + code_rows(found.codes)
   }
 
   var lines: List<Text> = [
@@ -52,6 +51,12 @@ pub fn suspects(sightings: [Sighting], on_its_way: Signal?) -> List<Text> {
   }
 
   lines
+}
+
+pub fn wrong_guesses(crossed_off: [Code]) -> List<Text> {
+  if crossed_off.is_empty() { return [] }
+
+  ["Crossed off by your wrong guesses:"] + code_rows(crossed_off)
 }
 
 // Shows how a supposed code would have read each signal, and how it reads one that's on its way.
@@ -85,6 +90,8 @@ fn describe(code: Code, signal: Signal) -> Text {
   reading = code.read(signal) else return " {show(signal)}   has no wink"
   "{show_reading(signal, reading)}  means {reading.comet.title}"
 }
+
+fn code_rows(listed: [Code]) -> List<Text> { listed.map(code => "  {show_code(code)}") }
 
 fn rows(comet: Comet, cells: [Text], per_row: Size) -> List<Text> {
   if cells.is_empty() { return ["  {comet.title}  none yet"] }

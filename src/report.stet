@@ -73,7 +73,7 @@ fn fate(era: Era, on_its_way: Signal?) -> Text {
     return "guessed in round {guessed.round}, after {guessed.signals_seen.with_noun("signal", "signals")}"
   }
 
-  match Suspects(era.sightings, on_its_way).codes.size {
+  match Suspects(era.sightings, on_its_way, era.crossed_off).codes.size {
     1 => "never guessed, though only it fit"
     count => "never guessed ({count.with_commas()} codes still fit)"
   }

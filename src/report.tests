@@ -47,6 +47,16 @@ test "a signal on its way only counts against the code that sent it" {
       + ["  from round 2    **..  *.*.  ....   never guessed (630 codes still fit)"]
 }
 
+test "a wrong guess only counts against the code that the rivals had then" {
+  var board = new_match(2)
+  expect not board.guess(:player, board.code(:player))
+  board.change_code(:rivals, code_of("**..", "*.*.", "...."))
+  expect closing(board).last_items(2) == [
+    "  from round 1    ****  *.*.  ....   never guessed (3,359 codes still fit)",
+    "  from round 1    **..  *.*.  ....   never guessed (3,360 codes still fit)",
+  ]
+}
+
 test "the rivals can win, and a match can be drawn" {
   var board = new_match(1)
   play_round(edit board, :beryl, :amber)

@@ -381,13 +381,17 @@ fn consult(board: Match, command: Command) -> List<Text>? {
 fn study(board: Match, side: Side) -> List<Text> {
   sightings = board.sightings(side)
   on_its_way = board.signal_from(side)
+  crossed_off = board.crossed_off(side)
   heading = if side == :player {
     "Your signals, as the rivals see them:"
   } else {
     "The rivals' past signals:"
   }
 
-  var lines = [heading] + notebook.signals(sightings) + notebook.suspects(sightings, on_its_way)
+  var lines = [heading]
+    + notebook.signals(sightings)
+    + notebook.suspects(sightings, on_its_way, crossed_off)
+    + notebook.wrong_guesses(crossed_off)
   if on_its_way is some(signal) { lines.push("Their sun flickers  {flickers.show(signal)}") }
 
   lines

@@ -35,9 +35,10 @@ data Tale { score: Int = 0, codes: List<CodeTale> = [CodeTale { first_round: 1 }
 
 data CodeTale {
   first_round: Int,
-  typed: List<Text> = [],           // The winks, if the player chose them.
-  claims: List<(Text, Text)> = [],  // Each is a signal and a comet's title.
-  on_its_way: Text? = none,         // A signal that's been shown, and not yet claimed.
+  typed: List<Text> = [],                // The winks, if the player chose them.
+  claims: List<(Text, Text)> = [],       // Each is a signal and a comet's title.
+  on_its_way: Text? = none,              // A signal that's been shown, and not yet claimed.
+  wrong_guesses: List<List<Text>> = [],  // Those that the player paid for.
   fate: Text = "never guessed",
 }
 
@@ -53,6 +54,7 @@ fn comet_after(line: Str, phrase: Str) -> Text? {
 
 // Searches the printed signal for each wink.
 fn fits(winks: [Text], tale: CodeTale) -> Bool {
+  if tale.wrong_guesses.has(winks) { return false }
   if tale.on_its_way is some(sent) and not winks.any(wink => sent.contains(wink)) { return false }
 
   tale.claims.all(((signal, claimed)) => {
@@ -91,6 +93,7 @@ fn fitting_codes(tale: CodeTale) -> List<List<Text>> {
     }
   }
 
+  found.retain(winks => not tale.wrong_guesses.has(winks))
   found
 }
 
@@ -145,6 +148,10 @@ fn Tale.note_claim(edit self, comet: Str) {
   edit code = @codes[@codes.size - 1]
   signal = code.on_its_way.take() else panic("a claim follows a signal")
   code.claims.push((signal, comet))
+}
+
+fn Tale.note_wrong_guess(edit self, winks: [Text]) {
+  @codes[@codes.size - 1].wrong_guesses.push(winks)
 }
 
 fn Tale.note_guessed(edit self, round: Int) {
@@ -242,6 +249,7 @@ fn follow(lines: [Str]) -> (Tale, Tale) {
     if line.starts_with("The rivals pay") { theirs.codes.push(CodeTale { first_round: round }) }
     if line.starts_with("The rivals have cracked") { ours.note_guessed(round) }
     if line.starts_with("That's their code") { theirs.note_guessed(round) }
+    if line.starts_with("That isn't their code") { theirs.note_wrong_guess(winks_in(typed)) }
   }
 
   ours.codes[0].typed = winks_in(lines[0])
