@@ -1,6 +1,11 @@
 // Guesses wrongly as a player would, a line at a time.
+import ./codes { Comet }
 import ./game { Settings }
+import ./notebook
+import ./referee { Side }
+import ./rivals { Level }
 import ./session { Session }
+import ./sleuth { Suspects }
 
 const wrong = "That isn't their code. You lose 2 points."
 const guessed_before = "You've already guessed that, and it was wrong."
@@ -150,4 +155,33 @@ test "codes are crossed off after the last race too" {
   expect report[1] == "You 2, Rivals 4. The rivals win by 2."
   expect code_rows(report)[0].ends_with("never guessed (952 codes still fit)")
   expect code_rows(report)[1].ends_with("never guessed (879 codes still fit)")
+}
+
+// A reply without the player's score, which is in the heading of each round.
+fn without_score(reply: Str) -> Text {
+  (before, some(after)) = reply.cut_text("===  You ") else return reply
+  before + after[after.find_or_end(',')..]
+}
+
+test "wrong guesses change nothing else in a match but the player's score" (
+  seed: Int,
+  level: Level,
+  comets: [Comet; 12],
+) {
+  set_time_limit(120s)
+  settings = Settings { seed, rounds: 12, level }
+  var guesser = played(settings, "random", ""), plain = played(settings, "random", "")
+  for comet in comets {
+    // These would show in the player's own counts, or in the rivals' choice of signal.
+    board = (plain.game else panic("a code is agreed")).board
+    for side in Side.all {
+      for code in Suspects(board.sightings(side)).codes.first_items(3) {
+        if code != board.code(:rivals) { _ = guesser.say("guess {notebook.show_code(code)}") }
+      }
+    }
+
+    for line in ["look", "study mine", "draft amber", comet.name] {
+      expect without_score(guesser.say(line)) == without_score(plain.say(line))
+    }
+  }
 }

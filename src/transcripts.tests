@@ -3,8 +3,10 @@
 import ./codes { Code }
 import ./game { Settings }
 import ./notebook
+import ./referee { Match }
 import ./rivals { Level }
 import ./session { Session }
+import ./sleuth { Suspects }
 
 type Extra =
   | nothing
@@ -12,10 +14,12 @@ type Extra =
   | typed_change(Code)
   | wild_guess
   | lucky_guess
+  | likely_guess
   | study
   | study_mine
   | trial(Code)
   | lucky_trial
+  | likely_trial
   | draft(Comet)
   | nonsense
   | typo
@@ -194,11 +198,36 @@ fn audit_draft(code: CodeTale, heading: Str, rows: [Str]) {
   }
 }
 
+// Checks that a reply treats just the wrong guesses at the rivals' present code as crossed off.
+fn audit_crossing_off(code: CodeTale, typed: Str, reply: [Str]) {
+  reminder = "You've already guessed that, and it was wrong."
+  is_crossed_off = code.wrong_guesses.has(winks_in(typed))
+  if is_crossed_off and typed.starts_with("> try") {
+    expect reply.last_items(2) == [reminder, "That can't be their code."]
+  } else if is_crossed_off and typed.starts_with("> guess") and code.fate == "never guessed" {
+    expect reply == [reminder]
+  } else {
+    expect not reply.has(reminder)
+  }
+
+  heading = reply.find("Crossed off by your wrong guesses:")
+  expect (heading is not none) == (typed == "> study" and not code.wrong_guesses.is_empty())
+  if heading is some(at) {
+    expect leading_rows(reply[at + 1..]).map(row => winks_in(row)) == code.wrong_guesses
+  }
+}
+
+// The lines at the start of these, up to the next one that the player typed.
+fn leading_reply(lines: [Str]) -> [Str] {
+  lines[..lines.find_where(line => line.starts_with("> ")) else lines.size]
+}
+
 fn follow(lines: [Str]) -> (Tale, Tale) {
   var ours = Tale {}, theirs = Tale {}, round = 1, typed = ""
   for at, line in lines {
     if line.starts_with("> ") {
       typed = line
+      audit_crossing_off(theirs.present_code(), typed, leading_reply(lines[at + 1..]))
       continue
     }
 
@@ -269,6 +298,11 @@ fn audit(code: CodeTale, row: Str) {
   if code.fate == "never guessed" { expect count_in(row) == fitting_codes(code).size }
 }
 
+// What a player would suspect who follows the rivals' claims, but forgets their own wrong guesses.
+fn likely_code(board: Match) -> Text {
+  notebook.show_code(Suspects(board.sightings(:rivals)).codes[0])
+}
+
 fn line_for(extra: Extra, talk: Session) -> Text {
   game = talk.game else panic("a code is agreed")
   match extra {
@@ -277,10 +311,12 @@ fn line_for(extra: Extra, talk: Session) -> Text {
     :typed_change(code) => "change {notebook.show_code(code)}"
     :wild_guess => "guess .... **** *..."
     :lucky_guess => "guess {notebook.show_code(game.board.code(:rivals))}"
+    :likely_guess => "guess {likely_code(game.board)}"
     :study => "study"
     :study_mine => "study mine"
     :trial(code) => "try {notebook.show_code(code)}"
     :lucky_trial => "try {notebook.show_code(game.board.code(:rivals))}"
+    :likely_trial => "try {likely_code(game.board)}"
     :draft(comet) => "draft {comet.name}"
     :nonsense => "send .........."
     :typo => "change"
@@ -385,4 +421,20 @@ test "and for one in which the player drafts on every turn" {
   // With seed 1, a signal that wasn't drafted gives the code away before any draft would.
   seed = each(1..4)
   expect audit_match(seed, :keen, 30, none, turns).contains("If you send it") == (seed != 1)
+}
+
+test "and for one in which the player keeps guessing, and loses track" {
+  extras: [Extra; 5] = [:likely_guess, :likely_trial, :wild_guess, :study, :study_mine]
+  turns = List.filled_by(60, at => Turn { extra: extras[at % 5], comet: Comet.all[at % 3] })
+  text = audit_match(each(1..4), each(Level.all), 30, none, turns)
+  expect text.contains("*...\nYou've already guessed that")
+  expect text.contains("and it was wrong.\nThat can't be their code.")
+}
+
+test "and for one in which the same wrong guess is made against each of the rivals' codes" {
+  extras: [Extra; 6] = [:study, :wild_guess, :change, :wild_guess, :study, :lucky_guess]
+  turns = List.filled_by(18, at => Turn { extra: extras[at % 6], comet: Comet.all[at % 3] })
+  text = audit_match(7, :keen, 12, none, turns)
+  expect text.count("The rivals pay") == 2
+  expect text.count("That isn't their code") == 3 and text.count("already guessed that") == 3
 }
