@@ -38,6 +38,9 @@ Your other winks make good decoys, as long as they come after the real one. Once
 to you, risk a cheap comet or pay for a new code. And once you know theirs, you can take the prize
 for naming it, or keep quiet and take their comets until they notice.
 
+A wrong guess is crossed off until the rivals change their code. `study` lists it apart from the
+codes that fit, `try` rules it out, and guessing it again is refused for free.
+
 ### Drafts
 On your turn you can compare up to six signals before you send one:
 

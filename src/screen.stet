@@ -50,6 +50,9 @@ pub const help = """
   A wink that's buried deep is harder to chase, but it shows that nothing before
   it is a wink. A change of code is public, and makes the old signals useless.
 
+  A wrong guess is crossed off until the rivals change their code. Study and try
+  rule it out, and guessing it again is refused for free.
+
   A draft counts the codes that fit your signals, by the comet that each reads.
   Those counts are odds, and no promise of where the rivals will go.
   """

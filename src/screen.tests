@@ -52,3 +52,7 @@ test "the help explains drafts, and fits the screen" {
 
   expect help.lines().all(line => line.size <= 80)
 }
+
+test "the help says that a wrong guess is crossed off" {
+  expect help.contains("A wrong guess is crossed off")
+}

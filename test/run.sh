@@ -37,6 +37,21 @@ expect_text drafted 'The comets have passed'
 [ "$(grep -c '^Draft' drafted)" = 2400 ]
 [ "$(grep -c 'made all 6 drafts' drafted)" = 200 ]
 
+# Every code but the rivals' own is guessed, twice over.
+winks='0000 0001 0010 0011 0100 0101 0110 0111 1000 1001 1010 1011 1100 1101 1110 1111'
+real=$(echo random | "$PROGRAM" --seed 1 | awk '/from round/ { code = $4 " " $5 " " $6 } END { print code }' | tr '*.' 10)
+for amber in $winks; do
+  for beryl in $winks; do
+    for coral in $winks; do echo "guess $amber $beryl $coral"; done
+  done
+done | grep -vF "$real" > guesses
+{ echo random; cat guesses guesses; echo study; } | "$PROGRAM" --seed 1 > crossed
+expect_text crossed 'Only one code fits'
+expect_text crossed 'You -6718, Rivals 0.'
+expect_text crossed 'never guessed, though only it fit'
+[ "$(grep -c 'already guessed that' crossed)" = 3359 ]
+[ "$(sed '1,/^Crossed off/d' crossed | grep -c '^  [*.]')" = 3359 ]
+
 # Neither a huge line nor one that isn't text stops the game.
 { echo random; head -c 1000000 /dev/zero | tr '\0' '*'; printf '\n\377\376\n'; } | "$PROGRAM" > odd
 expect_text odd 'give all ten flickers'
