@@ -146,6 +146,14 @@ pub fn Game.send(edit self, signal: Signal) -> List<Event> {
     result.has(:changed(:rivals)) != referee.is_same_era(old @board, @board, :rivals)
   }
 
+  // The codes that are crossed off stay so, unless the rivals change theirs.
+  claim @board.crossed_off(:rivals)
+    == if succeeds and result.has(:changed(:rivals)) {
+      []
+    } else {
+      (old @board).crossed_off(:rivals)
+    }
+
   // The referee never has to refuse a move of the rivals'.
   claim Game.rivals_hunt never failed and Game.rivals_signal never failed
 

@@ -46,6 +46,10 @@ pub type Era {
   // Every comet that a partner claimed is the one that the code names for that signal.
   claim every sighting in @sightings { @code.comet_for(sighting.signal) == sighting.claimed }
 
+  // The real code is never crossed off, and no wrong guess at it is paid for twice.
+  claim not @crossed_off.has(@code)
+  claim sleuth.has_no_repeats(@crossed_off)
+
 pub type Team {
   pub readonly score: Int = 0,  // This can go below zero, so nobody changes a code on the cheap.
   pub readonly era: Era,
@@ -85,6 +89,9 @@ pub type Match {
   claim every method {
     @seed == old @seed and @rounds == old @rounds and old @round <= @round <= old @round + 1
   }
+
+  // Nothing is crossed off for the player's own code.
+  claim @teams[Int(Side.player)].era.crossed_off.is_empty()
 
   // A signal that's on its way can be read.
   claim if @phase is :chasing(sender, signal) {
@@ -190,9 +197,10 @@ pub fn Match.signal_from(self, side: Side) -> Signal? {
 }
 
 // For all that anyone has seen, the team could have this code: it explains every claim since the
-// team's last change, and has a wink in any signal of theirs that's on its way.
+// team's last change, has a wink in any signal of theirs that's on its way, and isn't crossed off.
 pub spec fn could_have(board: Match, side: Side, code: Code) -> Bool {
   sleuth.explains(code, board.team(side).era.sightings)
+    and not board.team(side).era.crossed_off.has(code)
     and if board.phase is :chasing(sender, signal) and sender == side {
       any comet: Comet, place: flickers.Place { codes.shows(code, signal, comet, place) }
     }
@@ -261,6 +269,7 @@ pub fn Match.chase(edit self, chaser: Side, chased: Comet) -> Race {
   claim @team(chaser).era == before.team(chaser).era
   claim @code(sender_side) == before.code(sender_side)
   claim @team(sender_side).era.guessed == before.team(sender_side).era.guessed
+  claim @crossed_off(sender_side) == before.crossed_off(sender_side)
   claim @team(sender_side).era.first_round == before.team(sender_side).era.first_round
   claim every side: Side { @team(side).past_eras == before.team(side).past_eras }
 

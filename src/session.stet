@@ -66,6 +66,19 @@ spec fn move_for(talk: Session, command: Command) -> Command? {
   }
 }
 
+// A wrong guess joins the codes that are crossed off, and only a change of the rivals' clears them.
+spec fn keeps_wrong_guesses(before: Match, after: Match, move: Command) -> Bool {
+  was = before.crossed_off(:rivals)
+  now = after.crossed_off(:rivals)
+  if move is :guess(winks) and winks != before.code(:rivals).winks {
+    now.last() is some(code) and code.winks == winks and now == was + [code]
+  } else if referee.is_same_era(before, after, :rivals) {
+    now == was
+  } else {
+    now.is_empty()
+  }
+}
+
 // This is `play` in a form that a claim can call.
 fn after_move(before: Game, move: Command) -> Game {
   var after = before
@@ -154,8 +167,23 @@ pub fn Session.respond(edit self, line: Str) -> List<Text> uses nothing {
     is_right = winks == was.board.code(:rivals).winks
     @game is some(now)
       and now.board.is_guessed(:rivals) == is_right
+      and keeps_wrong_guesses(was.board, now.board, :guess(winks))
       and now.board.score(:player) - was.board.score(:player)
         == if is_right { referee.guess_prize } else { -referee.guess_penalty }
+  }
+
+  // The player never pays twice for a wrong guess: it's crossed off, and then refused for free.
+  claim every play(_, move) returned _ {
+    old @game is some(was)
+      and @game is some(now)
+      and keeps_wrong_guesses(was.board, now.board, move)
+  }
+
+  claim if old @game is some(was)
+      and not was.board.is_guessed(:rivals)
+      and commands.parse(line) returns :guess(winks)
+      and was.board.crossed_off(:rivals).any(code => code.winks == winks) {
+    identical(self, old self) and result == [notebook.guessed_before]
   }
 
   // Naming a comet on the rivals' turn races them, and wins it if their signal meant that one.
@@ -268,6 +296,13 @@ fn Session.prompt(self) -> List<Text> {
 }
 
 fn Session.obey(edit self, command: Command) -> List<Text> {
+  // A refusal or a question changes nothing.
+  claim if fails { identical(self, old self) }
+  claim if old @game is not none
+      and command is :study(_) | :try_out(_) | :agree(_) | :look | :help {
+    identical(self, old self)
+  }
+
   // The reply to drafting is just the drafts, under the numbers by which they're sent.
   claim every Drafts.add(_, board, choice) returned at {
     command == :draft(choice)
@@ -363,6 +398,14 @@ fn consult(board: Match, command: Command) -> List<Text>? {
         } else {
           "That can't be their code."
         }
+  }
+
+  // It reminds the player of a wrong guess exactly when the code is crossed off.
+  claim if command is :try_out(winks) and Code(winks) returns code {
+    succeeds
+      and result is some(lines)
+      and (lines.get(lines.size - 2) == notebook.guessed_before)
+        == board.crossed_off(:rivals).has(code)
   }
 
   match command {

@@ -12,6 +12,7 @@ spec fn same_for_player(one: Match, other: Match) -> Bool {
     and one.team(:player) == other.team(:player)
     and one.score(:rivals) == other.score(:rivals)
     and one.sightings(:rivals) == other.sightings(:rivals)
+    and one.crossed_off(:rivals) == other.crossed_off(:rivals)
     and one.is_guessed(:rivals) == other.is_guessed(:rivals)
     and if one.is_guessed(:rivals) { one.code(:rivals) == other.code(:rivals) }
 }
