@@ -72,8 +72,8 @@ Each proof is about the calls that return, so none of them rules out a crash.
   chases, codes and signals are the same too, whatever your codes are and however often you change
   them. So are their guesses, except that they stop guessing a code once they've got it right.
 - Until you guess the rivals' code, the prompts and the replies to `study`, `try`, `look` and `help`
-  are the same whichever code it is, among those that fit their signals. The reply to a move is just
-  its news and the next prompt, and the news has neither their code nor where their wink was.
+  are the same whichever code it is, among those that still fit. The reply to a move is just its
+  news and the next prompt, and the news has neither their code nor where their wink was.
 - No line brings the closing report, which reveals the codes, unless you quit, or the races are over
   and you've guessed their code. Quitting always ends the match, and so does the move that leaves
   nothing to play for. The reply that ends it has the report.
@@ -88,8 +88,8 @@ Each proof is about the calls that return, so none of them rules out a crash.
 - A guess is right exactly when it names the code, and pays or costs the set amount. The round of a
   right guess is recorded, and never changed.
 - A code that you name while theirs is still secret is judged and paid for once, unless it's
-  ambiguous. Naming a comet on their turn races them, and you score exactly when it's the one that
-  they signaled. No score changes but by the points of the events in the news.
+  ambiguous or crossed off. Naming a comet on their turn races them, and you score exactly when it's
+  the one that they signaled. No score changes but by the points of the events in the news.
 - A round is one race for each team's signal, and a match that's finished has had all its rounds. A
   guess or a change leaves the round, the turn and any signal on its way as they were.
 - A question, or a line that's refused, changes no score, code or turn, and no later roll of the
@@ -98,12 +98,16 @@ Each proof is about the calls that return, so none of them rules out a crash.
   guessed. If every round was played, it names the team with the higher score, or a draw.
 
 **The notebook**
-- A code *fits* a team if it explains every claim since that team's last change, and has a wink in
-  any signal of theirs that's on its way. A team's real code always fits.
+- A code *fits* a team if it explains every claim since that team's last change, has a wink in any
+  signal of theirs that's on its way, and isn't crossed off. A team's real code always fits.
+- Your wrong guess crosses a code off for the rivals, and nothing else does. It stays crossed off
+  until they change their code. Nothing is ever crossed off for your own code.
+- Guessing a crossed-off code is refused, and changes nothing.
 - `study` works from exactly the codes that fit the rivals, each counted once, and `study mine` from
   those that fit you.
 - `try` ends with "That code fits every claim so far." for a code that fits the rivals, and with
-  "That can't be their code." for any other that isn't ambiguous.
+  "That can't be their code." for any other that isn't ambiguous. Just above that, it says that
+  you've already guessed the code exactly when it's crossed off.
 
 **Drafts**
 - A draft has the flickers that you typed, or means the comet that you named and has all your
@@ -122,7 +126,7 @@ Each proof is about the calls that return, so none of them rules out a crash.
   signal or its decoys are proved to spell its flickers, but that each command is recognized is only
   tested.
 - They end at the lines of a reply. That main.stet prints those and nothing else is only tested, and
-  so is how a code, the comets' worths, a draft, the list of drafts, or the notebook's list and
+  so is how a code, the comets' worths, a draft, the list of drafts, or the notebook's lists and
   count of codes, is written out.
 - The rivals' blindness is proved a move at a time, for each kind of move that there is today
   (src/proofs/blind_rivals.stet).
@@ -135,6 +139,10 @@ Every code that can be typed is tried, at the start and as a change. Whole match
 their printed text alone: the scores, the "codes fit" counts, the codes and winks that `study` lists
 and the winks' order, the verdicts of `try`, and the codes, counts and moments in the closing
 report. On generated signals, the notebook's page offers every code that fits.
+
+The audits check that `study` lists just the crossed-off codes, in order, and that the closing
+report's counts leave them out. Generated matches are played with and without wrong guesses, to test
+that the prompts, `study mine`, the drafts and the rivals' play differ in nothing but your score.
 
 Those audits also check a draft's three counts, its last word and its warning. Generated matches are
 replayed with their drafting taken out, to test that every other reply has the same text. When a
