@@ -57,26 +57,28 @@ Drafting a comet again gives a different signal, while there is one. Sending any
 drafts, and so does a paid change of code.
 
 ## What's proved
-Each proof is about the calls that return, so none of them rules out a crash.
+These rules hold as long as the game doesn't crash, which no proof rules out. Most of them are about
+what the game works out. How that's printed is mostly only tested (see "Where the proofs stop").
 
 **Your code**
 - A partner claims exactly the comet whose wink comes first in the signal.
 - The code that you type, at the start or in a change, is the one that your partner then reads by.
   No line but a change alters it.
 - A code is refused exactly when two comets share a wink. With any other, naming a comet on your
-  turn sends your partner there. If you ask for decoys and a signal is sent, they're all in it.
+  turn sends your partner there. If you ask for decoys and a signal is sent, they're all in it,
+  though they may overlap each other or the wink.
 
 **Secrets**
 - The rivals' chase and guess are worked out from your signals, your partner's claims, their level
-  and their own dice. In two matches with the same settings, flickers, claims and moves, their dice,
-  chases, codes and signals are the same too, whatever your codes are and however often you change
-  them. So are their guesses, except that they stop guessing a code once they've got it right.
-- Until you guess the rivals' code, the prompts and the replies to `study`, `try`, `look` and `help`
-  are the same whichever code it is, among those that still fit. The reply to a move is just its
-  news and the next prompt, and the news has neither their code nor where their wink was.
-- No line brings the closing report, which reveals the codes, unless you quit, or the races are over
-  and you've guessed their code. Quitting always ends the match, and so does the move that leaves
-  nothing to play for. The reply that ends it has the report.
+  and their own dice. Replay a match with other codes of yours, but the same flickers, claims and
+  moves, and the rivals play just the same. The one difference is that they stop guessing a code
+  once they've got it right.
+- Until you guess the rivals' code rightly, the prompts and the replies to `study`, `try`, `look`
+  and `help` are the same whichever code it is, among those that still fit. The reply to a move is
+  just the *news* of its races, guesses and changes, and then the next prompt. The news has neither
+  their code nor where their wink was.
+- A line ends the match exactly when you quit, or when the races are over and you've rightly guessed
+  their code. The closing report, which reveals the codes, comes then and never earlier.
 
 **Points and rounds**
 - A team's code changes only when it pays the price of a change, exactly. That's the price in the
@@ -87,13 +89,15 @@ Each proof is about the calls that return, so none of them rules out a crash.
   senders. Both teams get the same three worths in a round.
 - A guess is right exactly when it names the code, and pays or costs the set amount. The round of a
   right guess is recorded, and never changed.
-- A code that you name while theirs is still secret is judged and paid for once, unless it's
-  ambiguous or crossed off. Naming a comet on their turn races them, and you score exactly when it's
-  the one that they signaled. No score changes but by the points of the events in the news.
+- While their code is still secret, each guess of yours is judged and scored once, unless it's
+  ambiguous or crossed off.
+- Naming a comet on their turn races them, and you score exactly when it's the one that they
+  signaled.
+- Nothing changes a score but a race, a guess or a change of code.
 - A round is one race for each team's signal, and a match that's finished has had all its rounds. A
   guess or a change leaves the round, the turn and any signal on its way as they were.
 - A question, or a line that's refused, changes no score, code or turn, and no later roll of the
-  dice. The rivals never make a move that the referee refuses.
+  dice. The rivals never try a move that's against the rules.
 - The closing report has both scores, and a row for each code, with the recorded round if it was
   guessed. If every round was played, it names the team with the higher score, or a draw.
 
@@ -118,18 +122,21 @@ Each proof is about the calls that return, so none of them rules out a crash.
   exactly when the draft called for a warning.
 - Drafting and listing change nothing in the match or its dice. No other move's effect on those
   depends on your drafts, and sending a draft has the same effect as typing its flickers.
-- The draft that your partner picks, whether it's refused, and the lines that show it are the same
-  whatever the rivals' code, sky and dice are, so long as you've seen the same match.
+- The draft that your partner picks, and the lines that show it when you make it, tell you nothing
+  of the rivals' code, their comets' worths or their dice.
 
 ### Where the proofs stop
 - They begin once a line is split into words and recognized as a command. The words of a code, a
   signal or its decoys are proved to spell its flickers, but that each command is recognized is only
   tested.
-- They end at the lines of a reply. That main.stet prints those and nothing else is only tested, and
-  so is how a code, the comets' worths, a draft, the list of drafts, or the notebook's lists and
-  count of codes, is written out.
-- The rivals' blindness is proved a move at a time, for each kind of move that there is today
-  (src/proofs/blind_rivals.stet).
+- They cover a reply's words only where a rule above says what's shown. So it's only tested that the
+  news names the right comet, verdict and points, and that a prompt shows the right scores, code and
+  worths. The same goes for the text of drafts, the readings in `try`, and the lists and counts in
+  `study`.
+- That the list of drafts, and the refusal of a draft, give away no secret is only tested.
+- That src/main.stet prints each reply and nothing else is only tested.
+- That the rivals never use your code is proved a move at a time, for each kind of move that there
+  is today (src/proofs/blind_rivals.stet).
 - The dice are ordinary random numbers, so whoever knows the seed can work out the rivals' code. A
   seed that the game picks is below a billion, so a program can find it from the worths in the
   prompts. That spoils only your own match.
