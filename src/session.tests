@@ -229,3 +229,33 @@ test "the prompt only says that the rivals have guessed the code, since they can
   expect prompt.contains("\nThe rivals have guessed your code! A change costs 5 points.\n")
   expect talk.say("c").contains("The rivals lie in wait at Amber, in vain.")
 }
+
+const not_over = "The match isn't over yet. Type quit to end it now."
+
+test "done is refused before there's a code and on either turn, where exit ends the match" {
+  var talk = new_session(7, 12)
+  expect talk.say("done") == not_over
+  for line in ["**.* *..* .*.*", "draft a"] { _ = talk.say(line) }
+
+  expect talk.say("done") == not_over
+  race = talk.respond("send 1")
+  expect race[0] == "Your sun flickers   **.*.**.*."
+  expect race[2] == "The rivals lie in wait at Beryl, in vain. You gain 4."
+  expect talk.say("DONE") == not_over and not talk.is_over
+  expect talk.respond("exit")[0] == "=== Stopped in round 1 of 12 ===" and talk.is_over
+}
+
+test "done ends a match only after the last race" {
+  var talk = new_session(7, 1)
+  _ = talk.say("**.* *..* .*.*")
+  expect talk.say_each("a done") == not_over
+  expect talk.say("a").ends_with("Type done to see the result.")
+  expect talk.respond("done")[1] == "You 4, Rivals 4. It's a draw." and talk.is_over
+}
+
+test "quit and exit end a match at any time" {
+  var talk = new_session(7, 1)
+  _ = talk.say_each(each("", "random", "random a", "random a a"))
+  _ = talk.say(each("quit", "exit"))
+  expect talk.is_over
+}
