@@ -70,6 +70,9 @@ fn parse_words(words: [Str]) -> Command {
     }
   }
 
+  // Quitting throws a match away, so no other words are taken for it.
+  claim (succeeds and result == :quit) == (words == ["quit"] or words == ["exit"])
+
   match words {
     [] | ["look"] => :look
     ["help" | "?" | "rules"] => :help

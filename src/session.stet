@@ -239,6 +239,11 @@ pub fn Session.respond(edit self, line: Str) -> List<Text> uses nothing {
     if problem is Refusal(reason) { result == [screen.refusal(reason)] }
   }
 
+  // Until the last race is run, nothing but quitting ends a match.
+  claim if @is_over and not old @is_over {
+    commands.parse(line) returns :quit or (@game is some(now) and now.board.phase is :finished)
+  }
+
   // The report reveals every code, so it only comes when there's nothing left to play for.
   claim before report.closing(board) {
     commands.parse(line) returns :quit or (board.phase is :finished and board.is_guessed(:rivals))
