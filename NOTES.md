@@ -26,6 +26,7 @@ None.
 13. I never pay twice to learn the same thing. My wrong guess crosses that code off, and guessing a
     crossed-off code is refused for free.
 14. `study`, `try` and `guess` agree on which codes are crossed off.
+15. A match ends early only when I ask to leave it, by `quit` or `exit`, or the input ends.
 
 ## Other rules
 - A code is ambiguous only if two comets share a wink. Every wink is four flickers long and a

@@ -32,7 +32,9 @@ or `random`. Then:
 | `try **** .... *.*.` | read the rivals' signals by a supposed code, for free |
 | `guess **** .... *.*.` | name their code, for +6 points if it's right and -2 if not |
 | `change **** .... *.*.`, `change random` | take a new code, for 5 points, if you still have a signal to send |
-| `look`, `help`, `quit` | see the prompt again, list the commands, or end the match |
+| `look`, `help` | see the prompt again, or list the commands |
+| `done` | end the match and see the result, after the last race. Any earlier, it changes nothing |
+| `quit`, or `exit` | end the match at any time, which reveals the codes |
 
 Your other winks make good decoys, as long as they come after the real one. Once the rivals are on
 to you, risk a cheap comet or pay for a new code. And once you know theirs, you can take the prize
@@ -77,8 +79,9 @@ what the game works out. How that's printed is mostly only tested (see "Where th
   and `help` are the same whichever code it is, among those that still fit. The reply to a move is
   just the *news* of its races, guesses and changes, and then the next prompt. The news has neither
   their code nor where their wink was.
-- A line ends the match exactly when you quit, or when the races are over and you've rightly guessed
-  their code. The closing report, which reveals the codes, comes then and never earlier.
+- A line ends the match exactly when it's `quit` or `exit`, or when the races are over and you type
+  `done` or have rightly guessed their code. The closing report, which reveals the codes, comes then
+  and never earlier. Before the races are over, `done` changes nothing.
 
 **Points and rounds**
 - A team's code changes only when it pays the price of a change, exactly. That's the price in the
@@ -127,8 +130,8 @@ what the game works out. How that's printed is mostly only tested (see "Where th
 
 ### Where the proofs stop
 - They begin once a line is split into words and recognized as a command. The words of a code, a
-  signal or its decoys are proved to spell its flickers, but that each command is recognized is only
-  tested.
+  signal or its decoys are proved to spell its flickers, and only `quit` and `exit` to quit. That
+  each other command is recognized is only tested.
 - They cover a reply's words only where a rule above says what's shown. So it's only tested that the
   news names the right comet, verdict and points, and that a prompt shows the right scores, code and
   worths. The same goes for the text of drafts, the readings in `try`, and the lists and counts in

@@ -21,6 +21,7 @@ pub type Command =
   | study(Side)
   | look
   | help
+  | done  // Asks for the result, once the races are over.
   | quit
 
 pub table Typo | advice: Str {
@@ -76,7 +77,8 @@ fn parse_words(words: [Str]) -> Command {
   match words {
     [] | ["look"] => :look
     ["help" | "?" | "rules"] => :help
-    ["quit" | "done" | "exit"] => :quit
+    ["done"] => :done
+    ["quit" | "exit"] => :quit
     ["study"] => :study(:rivals)
     ["study", "mine"] => :study(:player)
     ["random"] => :agree(:random)

@@ -28,6 +28,8 @@ pub const code_request = """
   such as  **.* *..* .*.*  (or type random, or help).
   """
 
+pub const not_over = "The match isn't over yet. Type quit to end it now."
+
 pub const help = """
   On your turn
     amber             signal a comet, in random decoys (a, b and c work too)
@@ -44,7 +46,10 @@ pub const help = """
     try A B C         read their signals by these three winks, for free
     guess A B C       name their code: +{guess_prize} if it's right, -{guess_penalty} if not
     change A B C      take a new code, or change random. It costs {change_cost} points
-    look, help, quit
+    quit, exit        end the match now, and reveal the codes
+    look, help
+  After the last race
+    done              end the match, and see the result
 
   A partner follows the first wink in a signal, so later winks make good decoys.
   A wink that's buried deep is harder to chase, but it shows that nothing before

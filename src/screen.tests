@@ -56,3 +56,8 @@ test "the help explains drafts, and fits the screen" {
 test "the help says that a wrong guess is crossed off" {
   expect help.contains("A wrong guess is crossed off")
 }
+
+test "the help says how to end a match" {
+  expect help.contains("  quit, exit        end the match now")
+  expect help.contains("After the last race\n  done              end the match")
+}

@@ -244,9 +244,21 @@ pub fn Session.respond(edit self, line: Str) -> List<Text> uses nothing {
     commands.parse(line) returns :quit or (@game is some(now) and now.board.phase is :finished)
   }
 
-  // The report reveals every code, so it only comes when there's nothing left to play for.
+  // The report reveals every code, so it only comes when the player asks for it, or there's nothing
+  // left to play for.
   claim before report.closing(board) {
-    commands.parse(line) returns :quit or (board.phase is :finished and board.is_guessed(:rivals))
+    commands.parse(line) returns :quit
+      or (board.phase is :finished
+        and (commands.parse(line) returns :done or board.is_guessed(:rivals)))
+  }
+
+  // `done` ends a match after its last race, and until then it changes nothing.
+  claim if commands.parse(line) returns :done {
+    if old @game is some(was) and was.board.phase is :finished {
+      @is_over
+    } else {
+      identical(self, old self) and result == [screen.not_over]
+    }
   }
 
   // Quitting ends the match, and so does a move that leaves nothing to play for.
@@ -265,7 +277,9 @@ pub fn Session.respond(edit self, line: Str) -> List<Text> uses nothing {
   claim if report.closing called { @is_over }
   claim if @is_over and not old @is_over {
     commands.parse(line) returns :quit
-      or (@game is some(now) and now.board.phase is :finished and now.board.is_guessed(:rivals))
+      or (@game is some(now)
+        and now.board.phase is :finished
+        and (commands.parse(line) returns :done or now.board.is_guessed(:rivals)))
   }
 
   @obey(commands.parse(line)) catch e {
@@ -349,7 +363,8 @@ fn Session.obey(edit self, command: Command) -> List<Text> {
   match command {
     :help => return [screen.help]
     :look => return @prompt()
-    :quit => return @close()
+    :done if @game?.board.phase != :finished => return [screen.not_over]
+    :done | :quit => return @close()
     else => {}
   }
 
@@ -480,7 +495,14 @@ fn play(edit game: Game, command: Command) -> List<Event> {
     :change(choice) => [game.change_code(code_for(choice))]
     :guess(winks) => [game.guess(Code(winks))]
     :send_draft(_) => panic("a draft is sent as its flickers")
-    :agree(_) | :try_out(_) | :study(_) | :draft(_) | :list_drafts | :look | :help | :quit =>
-      panic("that isn't a move")
+    :agree(_)
+      | :try_out(_)
+      | :study(_)
+      | :draft(_)
+      | :list_drafts
+      | :look
+      | :help
+      | :done
+      | :quit => panic("that isn't a move")
   }
 }

@@ -79,7 +79,7 @@ test "the same seed and moves repeat a match, even if a line was refused on the 
   var first = new_session(7, 3), replay = new_session(7, 3)
   expect first.say("**.* *..* .*.*") == replay.say("**.* *..* .*.*")
   expect first.say("amber .......").starts_with("Those decoys don't fit")
-  for line in ["a", "b", "change random", "a", "b", "done"] {
+  for line in ["a", "b", "change random", "a", "b", "quit"] {
     expect first.say(line) == replay.say(line)
   }
 }

@@ -335,6 +335,7 @@ fn audit_match(seed: Int, level: Level, rounds: Int, first_code: Code?, turns: [
   }
 
   if not talk.is_over { printed += enter(edit talk, "done") }
+  if not talk.is_over { printed += enter(edit talk, "quit") }
 
   text = printed.join("\n")
   lines = text.lines()
@@ -411,7 +412,8 @@ test "and for one in which the player asks about new signals, and quits under on
     comet: Comet.all[at % 3],
   })
 
-  expect audit_match(seed, level, 12, none, turns).contains("(or study)\n> done")
+  expect audit_match(seed, level, 12, none, turns)
+    .contains("(or study)\n> done\nThe match isn't over yet. Type quit to end it now.\n> quit")
 }
 
 test "and for one in which the player drafts on every turn" {
