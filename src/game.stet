@@ -117,6 +117,11 @@ pub fn Game.send(edit self, signal: Signal) -> List<Event> {
     @board.round == (old @board).round and @board.phase is :chasing(:rivals, _)
   }
 
+  // The same signal never gets past the rivals twice without a change of code in between.
+  claim if succeeds and (old @board).sightings(:player).any(earlier => earlier.signal == signal) {
+    result[0] is :raced(:player, race) and race.winner == :rivals
+  }
+
   // The rest of the news is of any guess and any change, without the rivals' new code.
   claim if succeeds {
     every event in result[1..] {

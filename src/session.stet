@@ -138,6 +138,15 @@ pub fn Session.respond(edit self, line: Str) -> List<Text> uses nothing {
       and now.board.sightings(:player).last()?.claimed == comet
   }
 
+  // The rivals catch every repeat, whether it was typed, drafted or left to the partner.
+  claim every play returned events {
+    if old @game is some(was)
+        and events.first() is some(:raced(:player, race))
+        and was.board.sightings(:player).any(earlier => earlier.signal == race.signal) {
+      race.winner == :rivals
+    }
+  }
+
   // The player signals, guesses and chases what was typed.
   claim before Game.send_comet(_, comet, runs) {
     commands.parse(line) returns command
