@@ -27,6 +27,7 @@ None.
     crossed-off code is refused for free.
 14. `study`, `try` and `guess` agree on which codes are crossed off.
 15. A match ends early only when I ask to leave it, by `quit` or `exit`, or the input ends.
+16. The same signal never gets past the rivals twice without a change of my code in between.
 
 ## Other rules
 - A code is ambiguous only if two comets share a wink. Every wink is four flickers long and a
@@ -57,7 +58,8 @@ None.
 - The rivals guess once a round, when at most two codes fit, and pay for a wrong guess as the player
   does.
 - The rivals use the verdict on a guess only to stop guessing a code that they've got right. They
-  can still chase the wrong comet, so the prompt says just "The rivals have guessed your code!"
+  can still chase the wrong comet on a new signal, so the prompt says just "The rivals have guessed
+  your code!"
 - The rivals change their code when it's guessed, or after losing 6 (dozy), 4 (keen) or 3
   (ruthless) comets in a row, if they have at least three signals left.
 - The report's "after N signals" counts those that had been claimed, and not one still on its way.

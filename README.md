@@ -36,9 +36,11 @@ or `random`. Then:
 | `done` | end the match and see the result, after the last race. Any earlier, it changes nothing |
 | `quit`, or `exit` | end the match at any time, which reveals the codes |
 
-Your other winks make good decoys, as long as they come after the real one. Once the rivals are on
-to you, risk a cheap comet or pay for a new code. And once you know theirs, you can take the prize
-for naming it, or keep quiet and take their comets until they notice.
+Your other winks make good decoys, as long as they come after the real one. Don't send the same ten
+flickers twice: rivals of any level remember every signal since your last change, and will be
+waiting at its comet. Once they're on to you, risk a cheap comet or pay for a new code. And once you
+know theirs, you can take the prize for naming it, or keep quiet and take their comets until they
+notice.
 
 A wrong guess is crossed off until the rivals change their code. `study` lists it apart from the
 codes that fit, `try` rules it out, and guessing it again is refused for free.
@@ -90,6 +92,8 @@ what the game works out. How that's printed is mostly only tested (see "Where th
   signal left or the code is ambiguous, and then it leaves everything as it was.
 - A race pays the comet's worth to one team: the chasers if they picked it, and otherwise the
   senders. Both teams get the same three worths in a round.
+- If you send a signal that you've sent since your last change, the rivals win that race, whether
+  you typed it, drafted it or left it to your partner.
 - A guess is right exactly when it names the code, and pays or costs the set amount. The round of a
   right guess is recorded, and never changed.
 - While their code is still secret, each guess of yours is judged and scored once, unless it's

@@ -7,7 +7,7 @@ import ./flickers { Signal }
 import ./sky { Worth }
 import ./sleuth { Sighting, Suspects }
 
-// whims: the percentage of chases that ignore the evidence, until it's overwhelming.
+// whims: the percentage of new signals whose chase ignores the evidence, until it's overwhelming.
 // focus: how strongly the other chases favor the likeliest comet.
 // drafts: how many signals are tried for each comet, in search of a misleading one.
 // caution: how many times a comet's worth they feel its loss. (It's really 2: the player gains it.)
@@ -24,8 +24,15 @@ const signals_to_repay_change = 3
 // They guess at a code once no more than this many fit.
 pub const few_enough_to_guess = 2
 
-// Picks the comet to race for. There's some chance in it, so that the player can't steer them.
+// Picks the comet to race for. A signal that they've seen before means what it did then.
 pub fn chase(level: Level, sightings: [Sighting], signal: Signal, edit dice: Rng) -> Comet {
+  // They roll even for a repeat, since skipping a roll would change the rest of a seed's match.
+  picked = hunch(level, sightings, signal, edit dice)
+  sightings.first_where(earlier => earlier.signal == signal)?.claimed else picked
+}
+
+// There's some chance in this, so that the player can't steer them.
+fn hunch(level: Level, sightings: [Sighting], signal: Signal, edit dice: Rng) -> Comet {
   suspects = Suspects(sightings)
   is_nearly_sure = suspects.codes.size <= 2
   if not is_nearly_sure and dice.below(100) < level.whims {

@@ -26,6 +26,14 @@ test "no rivals miss once they know the code" (seed: Int, level: Level) {
   expect chase(level, giveaways(), signal_of(".*.****..."), edit dice) == :beryl
 }
 
+test "a repeat changes none of their later rolls" (seed: Int, level: Level) {
+  seen = giveaways()[..1]
+  var dice = random.new(seed), other_dice = random.new(seed)
+  expect chase(level, seen, seen[0].signal, edit dice) == :amber
+  _ = chase(level, seen, signal_of(".*.****..."), edit other_dice)
+  expect dice.next() == other_dice.next()
+}
+
 test "with nothing to go on, they chase every comet" {
   level = each(Level.all)
   var dice = random.new(1), chased = Set<Comet>()
