@@ -1,4 +1,4 @@
-// Guesses wrongly as a player would, a line at a time.
+// Guesses as a player would, a line at a time, and checks what the verdicts rule out.
 import ./codes { Comet }
 import ./game { Settings }
 import ./notebook
@@ -184,4 +184,41 @@ test "wrong guesses change nothing else in a match but the player's score" (
       expect without_score(guesser.say(line)) == without_score(plain.say(line))
     }
   }
+}
+
+test "after a right guess only that code fits, until the rivals change it" {
+  var talk = usual_match("a a b a c a")
+  expect talk.respond("guess *..* .*.. **..")[0] == wrong
+  expect talk.respond("guess **.* **** .**.")[0] == "That's their code! You gain 6 points."
+  expect talk.respond("study").last_items(4) == [
+    "Only one code fits (Amber, Beryl, Coral):",
+    "  **.*  ****  .**.",
+    "Crossed off by your wrong guesses:",
+    "  *..*  .*..  **..",
+  ]
+
+  trial = talk.respond("try .... .*.. .**.")
+  expect trial[..3].all(line => line.ends_with("as they claimed"))
+  expect trial[3..] == ["That can't be their code."]
+  expect talk.respond("try *..* .*.. **..")[3..] == [guessed_before, "That can't be their code."]
+  expect talk.respond("try **.* **** .**.")[3..] == ["That code fits every claim so far."]
+  expect talk.say("study mine").contains("\n76 codes fit")
+
+  expect talk.say("a").contains("The rivals pay 5 points")
+  expect talk.say("study").contains("\n2,856 codes fit")
+}
+
+test "a right guess rules out the other codes before any signal" {
+  var talk = usual_match()
+  _ = talk.say("guess **.* **** .**.")
+  expect talk.say("study")
+    .ends_with("Only one code fits (Amber, Beryl, Coral):\n  **.*  ****  .**.")
+  expect talk.say("try **** .... *.*.") == "That can't be their code."
+}
+
+test "the rivals' right guess leaves study mine as it was" {
+  settings = Settings { seed: 38, rounds: 12, level: :keen }
+  var talk = played(settings, "**.* *..* .*.*", "a a b b c c ".repeat(3))
+  expect talk.say("study mine").contains("\nOnly 2 codes fit")
+  expect code_rows(talk.respond("quit"))[0].contains("guessed in round 9")
 }
