@@ -197,10 +197,12 @@ pub fn Match.signal_from(self, side: Side) -> Signal? {
 }
 
 // For all that anyone has seen, the team could have this code: it explains every claim since the
-// team's last change, has a wink in any signal of theirs that's on its way, and isn't crossed off.
+// team's last change, has a wink in any signal of theirs that's on its way, and agrees with the
+// verdict on each of the player's guesses at it.
 pub spec fn could_have(board: Match, side: Side, code: Code) -> Bool {
   sleuth.explains(code, board.team(side).era.sightings)
     and not board.team(side).era.crossed_off.has(code)
+    and (if side == :rivals and board.is_guessed(side) { code == board.code(side) })
     and if board.phase is :chasing(sender, signal) and sender == side {
       any comet: Comet, place: flickers.Place { codes.shows(code, signal, comet, place) }
     }

@@ -43,6 +43,7 @@ data CodeTale {
   claims: List<(Text, Text)> = [],       // Each is a signal and a comet's title.
   on_its_way: Text? = none,              // A signal that's been shown, and not yet claimed.
   wrong_guesses: List<List<Text>> = [],  // Those that the player paid for.
+  right_guess: List<Text>? = none,       // The player's, and never the rivals'.
   fate: Text = "never guessed",
 }
 
@@ -56,9 +57,16 @@ fn comet_after(line: Str, phrase: Str) -> Text? {
   (try rest)[..5]
 }
 
+// If the code had these winks, each of the player's guesses would have got the verdict that it did.
+fn agrees_with_verdicts(winks: [Text], tale: CodeTale) -> Bool {
+  if tale.right_guess is some(named) and named != winks { return false }
+
+  not tale.wrong_guesses.has(winks)
+}
+
 // Searches the printed signal for each wink.
 fn fits(winks: [Text], tale: CodeTale) -> Bool {
-  if tale.wrong_guesses.has(winks) { return false }
+  if not agrees_with_verdicts(winks, tale) { return false }
   if tale.on_its_way is some(sent) and not winks.any(wink => sent.contains(wink)) { return false }
 
   tale.claims.all(((signal, claimed)) => {
@@ -97,7 +105,7 @@ fn fitting_codes(tale: CodeTale) -> List<List<Text>> {
     }
   }
 
-  found.retain(winks => not tale.wrong_guesses.has(winks))
+  found.retain(winks => agrees_with_verdicts(winks, tale))
   found
 }
 
@@ -156,6 +164,11 @@ fn Tale.note_claim(edit self, comet: Str) {
 
 fn Tale.note_wrong_guess(edit self, winks: [Text]) {
   @codes[@codes.size - 1].wrong_guesses.push(winks)
+}
+
+fn Tale.note_right_guess(edit self, winks: [Text], round: Int) {
+  @codes[@codes.size - 1].right_guess = winks
+  @note_guessed(round)
 }
 
 fn Tale.note_guessed(edit self, round: Int) {
@@ -277,7 +290,7 @@ fn follow(lines: [Str]) -> (Tale, Tale) {
 
     if line.starts_with("The rivals pay") { theirs.codes.push(CodeTale { first_round: round }) }
     if line.starts_with("The rivals have cracked") { ours.note_guessed(round) }
-    if line.starts_with("That's their code") { theirs.note_guessed(round) }
+    if line.starts_with("That's their code") { theirs.note_right_guess(winks_in(typed), round) }
     if line.starts_with("That isn't their code") { theirs.note_wrong_guess(winks_in(typed)) }
   }
 
@@ -439,4 +452,22 @@ test "and for one in which the same wrong guess is made against each of the riva
   text = audit_match(7, :keen, 12, none, turns)
   expect text.count("The rivals pay") == 2
   expect text.count("That isn't their code") == 3 and text.count("already guessed that") == 3
+}
+
+test "and for one in which the player guesses right at any moment, and goes on asking" (
+  seed: Int,
+  level: Level,
+  supposed: Code,
+  moment: FewRounds,
+) {
+  set_time_limit(120s)
+
+  // From round 3 it's too late for the rivals to change a code that's been guessed.
+  questions: [Extra; 5] = [:study, :likely_trial, :lucky_trial, :trial(supposed), :study_mine]
+  turns = List.filled_by(8, at => Turn {
+    extra: if at + 1 == moment { :lucky_guess } else { questions[(at + seed.floor_mod(5)) % 5] },
+    comet: Comet.all[at % 3],
+  })
+
+  expect audit_match(seed, level, 4, none, turns).contains("That's their code!")
 }
