@@ -11,8 +11,9 @@ None.
    changes in no other way.
 5. A comet's points go to one team, once. A move that's refused costs nothing.
 6. My notebook counts a code exactly when it explains every claim since the rivals' last change, has
-   a wink in any signal of theirs that's on its way, and isn't crossed off. It never rules out their
-   real code.
+   a wink in any signal of theirs that's on its way, and agrees with the verdict on each of my
+   guesses since then. So it offers no code that's crossed off, and after a right guess no code but
+   that one. It never rules out their real code.
 7. The closing report shows the scores, every code, and the true moment that each was guessed.
 8. Until I guess the rivals' code or the match ends, I'm told nothing of it but their flickers,
    their claims, and whether my guesses are right. (But see the rule on seeds, below.)

@@ -43,7 +43,8 @@ know theirs, you can take the prize for naming it, or keep quiet and take their 
 notice.
 
 A wrong guess is crossed off until the rivals change their code. `study` lists it apart from the
-codes that fit, `try` rules it out, and guessing it again is refused for free.
+codes that fit, `try` rules it out, and guessing it again is refused for free. After a right guess,
+only that code fits until they change it.
 
 ### Drafts
 On your turn you can compare up to six signals before you send one:
@@ -110,7 +111,8 @@ what the game works out. How that's printed is mostly only tested (see "Where th
 
 **The notebook**
 - A code *fits* a team if it explains every claim since that team's last change, has a wink in any
-  signal of theirs that's on its way, and isn't crossed off. A team's real code always fits.
+  signal of theirs that's on its way, and isn't crossed off. Once you've guessed the rivals' code,
+  no other fits them until they change it. A team's real code always fits.
 - Your wrong guess crosses a code off for the rivals, and nothing else does. It stays crossed off
   until they change their code. Nothing is ever crossed off for your own code.
 - Guessing a crossed-off code is refused, and changes nothing.

@@ -29,8 +29,13 @@ pub fn signals(sightings: [Sighting]) -> List<Text> {
   })
 }
 
-pub fn suspects(sightings: [Sighting], on_its_way: Signal?, crossed_off: [Code]) -> List<Text> {
-  found = Suspects(sightings, on_its_way, crossed_off)
+pub fn suspects(
+  sightings: [Sighting],
+  on_its_way: Signal?,
+  crossed_off: [Code],
+  right_guess: Code?,
+) -> List<Text> {
+  found = Suspects(sightings, on_its_way, crossed_off, right_guess)
   if found.codes.size <= few_codes {
     heading = if found.codes.size == 1 { "one code fits" } else { "{found.codes.size} codes fit" }
     return ["Only {heading} (Amber, Beryl, Coral):"] + code_rows(found.codes)
@@ -65,6 +70,7 @@ pub fn trial(
   sightings: [Sighting],
   on_its_way: Signal?,
   crossed_off: [Code],
+  right_guess: Code?,
 ) -> List<Text> {
   var lines = List<Text>()
   for sighting in sightings {
@@ -77,7 +83,7 @@ pub fn trial(
   if crossed_off.has(code) { lines.push(guessed_before) }
 
   lines.push(
-    if sleuth.fits(code, sightings, on_its_way, crossed_off) {
+    if sleuth.fits(code, sightings, on_its_way, crossed_off, right_guess) {
       "That code fits every claim so far."
     } else {
       "That can't be their code."

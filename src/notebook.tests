@@ -15,27 +15,28 @@ test "signals are grouped by comet, and a long row wraps" {
 }
 
 test "the suspects are listed by comet" {
-  expect suspects([seen("*.........", :amber), seen("**********", :beryl)], none, []) == [
+  expect suspects([seen("*.........", :amber), seen("**********", :beryl)], none, [], none) == [
     "27 codes fit. Possible winks, likeliest first:",
     "  Amber  *...  ....",
     "  Beryl  ****",
     "  Coral  ...*  ..*.  ..**  .*..  .*.*  .**.  .***  *..*  *.*.  *.**",
     "         **..  **.*  ***.  ....",
   ]
-  expect suspects([], none, [])[1] == "  Amber  any"
+  expect suspects([], none, [], none)[1] == "  Amber  any"
 }
 
 test "the last few codes are listed whole" {
   sightings = [seen("..........", :amber), seen("**********", :beryl), seen("*.........", :coral)]
-  expect suspects(sightings, none, [])
+  expect suspects(sightings, none, [], none)
     == ["Only one code fits (Amber, Beryl, Coral):", "  ....  ****  *..."]
 }
 
 test "a signal on its way rules out winks, and changes which are likeliest" {
   sightings = [seen("*.........", :amber), seen("**********", :beryl)]
-  expect suspects(sightings, signal_of(".........."), [])[..2]
+  expect suspects(sightings, signal_of(".........."), [], none)[..2]
     == ["14 codes fit. Possible winks, likeliest first:", "  Amber  ....  *..."]
-  expect suspects(sightings, signal_of("..**..**.."), [])[3] == "  Coral  ..**  .**.  *..*  **.."
+  expect suspects(sightings, signal_of("..**..**.."), [], none)[3]
+    == "  Coral  ..**  .**.  *..*  **.."
 }
 
 // The codes that a page of suspects leaves the player to choose from.
@@ -65,7 +66,7 @@ test "no code that fits is left off the page, as the signals pile up" (code: Cod
     claimed = Comet.all[round % 3]
     sightings.push(Sighting { signal: decoys.bury(code, claimed, edit dice), claimed })
 
-    page = suspects(sightings, none, [])
+    page = suspects(sightings, none, [], none)
     expect is_offered(code, page)
     expect Suspects(sightings).codes.all(suspect => is_offered(suspect, page))
   }
@@ -74,12 +75,12 @@ test "no code that fits is left off the page, as the signals pile up" (code: Cod
 test "a trial shows where a supposed code goes wrong" {
   sightings = [seen("..**.*...*", :amber), seen("*..*......", :coral), seen("..........", :beryl)]
   code = code_of("**.*", "*..*", ".*.*")
-  expect trial(code, sightings, signal_of(".......*.*"), []) == [
+  expect trial(code, sightings, signal_of(".......*.*"), [], none) == [
     "  ..[**.*]...*  means Amber, as they claimed",
     "  [*..*]......  means Beryl, but they claimed Coral",
     "   ..........   has no wink, but they claimed Beryl",
     "  ......[.*.*]  means Coral (the new signal)",
     "That can't be their code.",
   ]
-  expect trial(code, sightings[..1], none, []).last() == "That code fits every claim so far."
+  expect trial(code, sightings[..1], none, [], none).last() == "That code fits every claim so far."
 }

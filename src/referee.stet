@@ -191,6 +191,11 @@ pub fn Match.sightings(self, side: Side) -> [Sighting] { @team(side).era.sightin
 // The codes that the player has wrongly guessed for a team since it took up its code.
 pub fn Match.crossed_off(self, side: Side) -> [Code] { @team(side).era.crossed_off }
 
+// The team's present code, if the player has guessed it.
+pub fn Match.right_guess(self, side: Side) -> Code? {
+  if side == :rivals and @is_guessed(side) { @code(side) } else { none }
+}
+
 // The team's signal, if it has one on its way.
 pub fn Match.signal_from(self, side: Side) -> Signal? {
   if @phase is :chasing(sender, signal) and sender == side { signal } else { none }

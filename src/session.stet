@@ -444,6 +444,7 @@ fn consult(board: Match, command: Command) -> List<Text>? {
       board.sightings(:rivals),
       board.signal_from(:rivals),
       board.crossed_off(:rivals),
+      board.right_guess(:rivals),
     )
     :agree(_) => ["Put guess, try or change in front of a code."]
     else => none
@@ -462,7 +463,7 @@ fn study(board: Match, side: Side) -> List<Text> {
 
   var lines = [heading]
     + notebook.signals(sightings)
-    + notebook.suspects(sightings, on_its_way, crossed_off)
+    + notebook.suspects(sightings, on_its_way, crossed_off, board.right_guess(side))
     + notebook.wrong_guesses(crossed_off)
   if on_its_way is some(signal) { lines.push("Their sun flickers  {flickers.show(signal)}") }
 

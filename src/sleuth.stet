@@ -17,7 +17,14 @@ pub fn explains(code: Code, sightings: [Sighting]) -> Bool {
 }
 
 // Nobody can send a signal without a wink, so one rules out codes even before it's claimed.
-pub fn fits(code: Code, sightings: [Sighting], on_its_way: Signal?, crossed_off: [Code]) -> Bool {
+pub fn fits(
+  code: Code,
+  sightings: [Sighting],
+  on_its_way: Signal?,
+  crossed_off: [Code],
+  right_guess: Code?,
+) -> Bool {
+  if right_guess is some(known) and code != known { return false }
   if not explains(code, sightings) or crossed_off.has(code) { return false }
 
   signal = on_its_way else return true
@@ -25,7 +32,7 @@ pub fn fits(code: Code, sightings: [Sighting], on_its_way: Signal?, crossed_off:
 }
 
 // The codes that could have led to some sightings, and to any signal that's on its way, apart from
-// those that are crossed off.
+// those that are crossed off. A right guess rules out all the others.
 pub type Suspects { pub readonly codes: List<Code> }
   // No code is listed twice, so counting the list counts the codes.
   claim has_no_repeats(@codes)
@@ -36,12 +43,15 @@ pub fn Suspects.new(
   sightings: [Sighting],
   on_its_way: Signal? = none,
   crossed_off: [Code] = [],
+  right_guess: Code? = none,
 ) -> Suspects {
   claim every code: Code {
-    result.codes.has(code) == fits(code, sightings, on_its_way, crossed_off)
+    result.codes.has(code) == fits(code, sightings, on_its_way, crossed_off, right_guess)
   }
 
-  Suspects { codes: all_codes().filter(code => fits(code, sightings, on_its_way, crossed_off)) }
+  Suspects {
+    codes: all_codes().filter(code => fits(code, sightings, on_its_way, crossed_off, right_guess)),
+  }
 }
 
 fn all_codes() -> List<Code> {
