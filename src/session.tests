@@ -279,3 +279,27 @@ test "a change to the same winks sets a signal aside, until it's been sent again
   expect talk.say("draft ..**.*...*").ends_with("Amber 952, Beryl 0, Coral 0. Plain.")
   expect talk.respond("send 1")[2] == "The rivals are at Amber already! They gain 6."
 }
+
+test "a random change doesn't sell the player their own winks" {
+  var talk = new_session(799, 12)
+  expect winks_shown(talk.say("random")) == "***. .*.* ..**"
+  _ = talk.say_each("a a")
+  changed = talk.say("change random")
+  expect changed.starts_with("You pay 5 points") and changed.contains("You -5, Rivals 8\n")
+  expect winks_shown(changed) != "***. .*.* ..**"
+  expect talk.say("study mine").contains("\n3,360 codes fit")
+}
+
+test "the same guess doesn't win again after the rivals have paid for a change" {
+  var talk = new_session(1996, 12)
+  _ = talk.say("**.* *..* .*.*")
+  expect talk.respond("guess .*.. **.. ****")[0] == "That's their code! You gain 6 points."
+  expect talk.say("a").contains("The rivals pay 5 points to change their code.")
+  expect talk.respond("guess .*.. **.. ****")[0] == "That isn't their code. You lose 2 points."
+
+  ending = talk.respond("quit")
+  expect ending[1] == "You 10, Rivals -5."
+  [_, first, second] = ending.filter(line => line.starts_with("  from round"))
+    else panic("the player had one code, and the rivals two")
+  expect first.contains(".*..  **..  ****") and not second.contains(".*..  **..  ****")
+}
