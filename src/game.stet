@@ -24,6 +24,12 @@ pub type Game { level: Level, pub readonly board: Match, player_dice: Rng, rival
     @level == old @level and identical(@rival_dice, old @rival_dice)
   }
 
+  // The rivals never pay for the code that they already have.
+  claim every method {
+    referee.is_same_era(old @board, @board, :rivals)
+      or @board.code(:rivals) != (old @board).code(:rivals)
+  }
+
 // The player has the same code, and hasn't been charged for another.
 pub spec fn keeps_player_code(before: Match, after: Match) -> Bool {
   referee.is_same_era(before, after, :player)
@@ -205,6 +211,7 @@ pub fn Game.change_code(edit self, code: Code?) -> Event {
   }
 
   claim if succeeds and code is some(given) { @board.code(:player) == given }
+  claim if succeeds and code is none { @board.code(:player) != (old @board).code(:player) }
 
   var dice = @player_dice
   @board.change_code(:player, code else Code.random(edit dice))

@@ -99,13 +99,17 @@ pub fn Session.respond(edit self, line: Str) -> List<Text> uses nothing {
     agreed_winks(self) == if codes.is_ambiguous(winks) { none } else { some(winks) }
   }
 
-  // After that, a change takes the winks that were typed and is paid for. No other line changes the
-  // code.
+  // After that, a change is paid for, and takes the winks that were typed, or new ones if none
+  // were. No other line changes the code.
   claim if old @game is some(was) {
     @game is some(now)
       and if commands.parse(line) returns command and is_fair_change(was.board, command) {
         referee.paid_for_change(was.board, now.board, :player)
-          and if command is :change(:typed(winks)) { agreed_winks(self) == winks }
+          and if command is :change(:typed(winks)) {
+            agreed_winks(self) == winks
+          } else {
+            agreed_winks(self) != agreed_winks(old self)
+          }
       } else {
         game.keeps_player_code(was.board, now.board)
       }
