@@ -16,7 +16,8 @@ None.
    that one. It never rules out their real code.
 7. The closing report shows the scores, every code, and the true moment that each was guessed.
 8. Until I guess the rivals' code or the match ends, I'm told nothing of it but their flickers,
-   their claims, and whether my guesses are right. (But see the rule on seeds, below.)
+   their claims, and whether my guesses are right. (But see the rules on seeds, and on the counts
+   after a change, below.)
 9. The notebook tells me nothing that I couldn't work out from what's public and my own guesses.
 10. Drafting leaves no trace. Take the drafting and listing out of a match, type each sent draft's
     flickers instead, and every other move and question gets the same reply, random ones too.
@@ -49,8 +50,10 @@ None.
   a code. `draft 1` and `send 12` are mistyped flickers. Any other refusal comes after the turn's.
 - Scores can go below zero, so a change is never cheaper than announced, or refused for its price.
 - The player may change the code on either team's turn, until their last signal is sent.
-- A change to the same winks is a fair bluff, since the rivals can't tell. It costs 5 and counts as
-  a new code: the rivals set the older signals aside, and can win its prize again.
+- A typed change to the same winks is a fair bluff, since the rivals can't tell. It costs 5 and
+  counts as a new code: the rivals set the older signals aside, and can win its prize again.
+- After any change, the counts start from all 3,360 codes. So the notebook may offer the rivals'
+  last code, though their new one always differs from it. An earlier one can come back.
 - The player may guess at any time and as often as they like, even after the last race. Each code
   pays its prize once. After the last race, the match ends at once if their code is guessed.
 - A guess or a trial of an ambiguous code is refused for free.

@@ -42,6 +42,9 @@ waiting at its comet. Once they're on to you, risk a cheap comet or pay for a ne
 know theirs, you can take the prize for naming it, or keep quiet and take their comets until they
 notice.
 
+A random change, yours or the rivals', always gives a different code. Typing the same winks is a
+fair bluff at the same price.
+
 A wrong guess is crossed off until the rivals change their code. `study` lists it apart from the
 codes that fit, `try` rules it out, and guessing it again is refused for free. After a right guess,
 only that code fits until they change it.
@@ -89,6 +92,8 @@ what the game works out. How that's printed is mostly only tested (see "Where th
 **Points and rounds**
 - A team's code changes only when it pays the price of a change, exactly. That's the price in the
   prompt for your signal, in the help, and in the news of the change.
+- Your `change random`, and every change of the rivals', gives a code that differs from the one that
+  it replaces.
 - No team is sold a code after its last signal. Your change is refused exactly when you have no
   signal left or the code is ambiguous, and then it leaves everything as it was.
 - A race pays the comet's worth to one team: the chasers if they picked it, and otherwise the

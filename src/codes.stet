@@ -39,6 +39,16 @@ pub fn Code.random(edit dice: Rng) -> Code {
   Code([winks[0], winks[1], winks[2]]) catch _ { panic("a sample has no repeats") }
 }
 
+// Draws again for as long as the code that's being replaced comes up.
+pub fn Code.random_other_than(replaced: Code, edit dice: Rng) -> Code {
+  claim result != replaced
+
+  loop {
+    drawn = Code.random(edit dice)
+    if drawn != replaced { return drawn }
+  }
+}
+
 pub fn Code.wink(self, comet: Comet) -> Wink { @winks[Int(comet)] }
 
 // The comet's wink is in the signal, starting at this place.

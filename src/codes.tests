@@ -1,3 +1,4 @@
+import random
 import ./samples { code_of, signal_of }
 
 expect code_of("**..", "**..", "*.*.") fails Ambiguous { first: :amber, second: :beryl }
@@ -20,4 +21,17 @@ test "reading agrees with a search of the printed signal" (code: Code) {
     )
     expect code.comet_for(signal) == found.min_by(pair => pair.0).map(pair => pair.1)
   }
+}
+
+test "a replacement is drawn again only if the old code comes up" (seed: Int, other: Code) {
+  var plain = random.new(seed), dice = random.new(seed)
+  first = Code.random(edit plain)
+  second = Code.random(edit plain)
+  if first == other or first == second { return }
+
+  expect Code.random_other_than(other, edit dice) == first
+  expect Code.random(edit dice) == second
+
+  dice = random.new(seed)
+  expect Code.random_other_than(first, edit dice) == second
 }

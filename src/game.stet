@@ -214,7 +214,7 @@ pub fn Game.change_code(edit self, code: Code?) -> Event {
   claim if succeeds and code is none { @board.code(:player) != (old @board).code(:player) }
 
   var dice = @player_dice
-  @board.change_code(:player, code else Code.random(edit dice))
+  @board.change_code(:player, code else Code.random_other_than(@board.code(:player), edit dice))
   @player_dice = dice
   :changed(:player)
 }
@@ -249,7 +249,7 @@ fn Game.rivals_signal(edit self) -> List<Event> {
   losses_in_a_row = @board.team(:rivals).era.losses_in_a_row
   signals_left = @board.rounds - @board.round + 1
   if rivals.wants_change(@level, @board.is_guessed(:rivals), losses_in_a_row, signals_left) {
-    @board.change_code(:rivals, Code.random(edit @rival_dice))
+    @board.change_code(:rivals, Code.random_other_than(@board.code(:rivals), edit @rival_dice))
     events.push(:changed(:rivals))
   }
 
