@@ -162,8 +162,9 @@ and the winks' order, the verdicts of `try`, and the codes, counts and moments i
 report. On generated signals, the notebook's page offers every code that fits.
 
 The audits check that `study` lists just the crossed-off codes, in order, and that the closing
-report's counts leave them out. Generated matches are played with and without wrong guesses, to test
-that the prompts, `study mine`, the drafts and the rivals' play differ in nothing but your score.
+report's counts leave them out. They also check that `study` shows only the guessed code after a
+right guess. Generated matches are played with and without wrong guesses, to test that the prompts,
+`study mine`, the drafts and the rivals' play differ in nothing but your score.
 
 Those audits also check a draft's three counts, its last word and its warning. Generated matches are
 replayed with their drafting taken out, to test that every other reply has the same text. When a
@@ -171,7 +172,8 @@ draft is refused and with what words, and which one is shown again, are tested b
 
 The rest of the wording is tested by examples. So is it that decoys which fit are accepted, that a
 seed repeats a match, that your random code is unrelated to the rivals', and how well each level
-plays.
+plays. Generated seeds test that a repeated signal changes none of the rivals' later rolls, and that
+a random change draws again only if the old code comes up, and then finds another.
 
 That a random code has three different winks, and that the rivals find a comet to chase and a signal
 to send, is checked at run time.

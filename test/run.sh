@@ -37,6 +37,15 @@ expect_text drafted 'The comets have passed'
 [ "$(grep -c '^Draft' drafted)" = 2400 ]
 [ "$(grep -c 'made all 6 drafts' drafted)" = 200 ]
 
+# One signal all match, against the rivals who think least, with a done on every turn.
+{
+  echo '**.* *..* .*.*'
+  yes '..**.*...*,done,a,done' | head -n 200 | tr , '\n'
+} | "$PROGRAM" --seed 7 --rounds 200 --rivals dozy > repeated
+expect_text repeated 'The comets have passed'
+[ "$(grep -c 'at Amber already' repeated)" = 199 ]
+[ "$(grep -c "isn't over yet" repeated)" = 399 ]
+
 # Every code but the rivals' own is guessed, twice over.
 winks='0000 0001 0010 0011 0100 0101 0110 0111 1000 1001 1010 1011 1100 1101 1110 1111'
 real=$(echo random | "$PROGRAM" --seed 1 | awk '/from round/ { code = $4 " " $5 " " $6 } END { print code }' | tr '*.' 10)
