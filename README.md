@@ -150,7 +150,7 @@ what the game works out. How that's printed is mostly only tested (see "Where th
 - That the list of drafts, and the refusal of a draft, give away no secret is only tested.
 - That src/main.stet prints each reply and nothing else is only tested.
 - That the rivals never use your code is proved a move at a time, for each kind of move that there
-  is today (src/proofs/blind_rivals.stet).
+  is today (src/rules/blind_rivals.stet).
 - The dice are ordinary random numbers, so whoever knows the seed can work out the rivals' code. A
   seed that the game picks is below a billion, so a program can find it from the worths in the
   prompts. That spoils only your own match.

@@ -1,13 +1,10 @@
 // Signals that the player is weighing up, and how each would look to the rivals. Nothing here can
 // edit a match.
-part proofs/honest_drafts
-
 import random { Rng }
 import ./codes { Code, Comet, Reading }
 import ./commands { SignalChoice }
 import ./decoys { NoRoomForDecoys }
 import ./flickers { Flicker, Signal }
-import ./game { Game }
 import ./referee { Match }
 import ./rivals
 import ./sky { Worth }

@@ -1,6 +1,6 @@
 // A match between the player and the computer. Each of the player's moves is followed by whatever
 // the rivals do before the player's next one.
-part proofs/blind_rivals
+part rules/blind_rivals
 
 import random { Rng }
 import ./codes { Code, Comet }

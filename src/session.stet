@@ -1,7 +1,7 @@
 // The whole conversation: a line from the player goes in, and lines for the player come out.
-part proofs/fair_price, proofs/secret_code, proofs/traceless_drafts
+part rules/changing, rules/drafting, rules/secrecy
 
-import ./codes { Ambiguous, Code }
+import ./codes { Ambiguous, Code, Comet }
 import ./commands { CodeChoice, Command, Typo }
 import ./decoys { NoRoomForDecoys }
 import ./drafts { DraftRefusal, Drafts }
@@ -12,7 +12,7 @@ import ./referee { Match, Refusal, Side }
 import ./report
 import ./rivals
 import ./screen
-import ./sleuth
+import ./sleuth { Suspects }
 
 // There's no game until the player has agreed a code.
 pub type Session {
