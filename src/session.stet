@@ -1,5 +1,6 @@
 // The whole conversation: a line from the player goes in, and lines for the player come out.
-part rules/changing, rules/drafting, rules/secrecy
+part rules/agreeing, rules/changing, rules/drafting, rules/guessing, rules/racing
+part rules/scoring, rules/secrecy
 
 import ./codes { Ambiguous, Code, Comet }
 import ./commands { CodeChoice, Command, Typo }
@@ -39,16 +40,6 @@ pub fn Session.new(settings: Settings) -> Session {
   Session { settings, drafts: Drafts(settings.seed) }
 }
 
-// The winks by which the partner reads, once there are any.
-spec fn agreed_winks(talk: Session) -> [Wink; 3]? { (try talk.game).board.code(:player).winks }
-
-// A change is only refused after the player's last signal, or for an ambiguous code.
-spec fn is_fair_change(board: Match, command: Command) -> Bool {
-  command is :change(choice)
-    and referee.has_signal_to_send(board, :player)
-    and if choice is :typed(winks) { not codes.is_ambiguous(winks) }
-}
-
 // The line is a typo, or a command that makes no move and doesn't end the match.
 spec fn is_question(line: Str) -> Bool {
   if commands.parse(line) returns command {
@@ -66,19 +57,6 @@ spec fn move_for(talk: Session, command: Command) -> Command? {
   }
 }
 
-// A wrong guess joins the codes that are crossed off, and only a change of the rivals' clears them.
-spec fn keeps_wrong_guesses(before: Match, after: Match, move: Command) -> Bool {
-  was = before.crossed_off(:rivals)
-  now = after.crossed_off(:rivals)
-  if move is :guess(winks) and winks != before.code(:rivals).winks {
-    now.last() is some(code) and code.winks == winks and now == was + [code]
-  } else if referee.is_same_era(before, after, :rivals) {
-    now == was
-  } else {
-    now.is_empty()
-  }
-}
-
 // This is `play` in a form that a claim can call.
 fn after_move(before: Game, move: Command) -> Game {
   var after = before
@@ -90,137 +68,6 @@ pub fn Session.opening(self) -> List<Text> { [screen.welcome, ""] + @prompt() }
 
 // This uses no port, so the reply is all that the player gets to see.
 pub fn Session.respond(edit self, line: Str) -> List<Text> uses nothing {
-  // A game is only made once, from settings that were fixed before any code was typed.
-  claim before Game.new(settings, _) { old @game is none and settings == old @settings }
-  claim @settings == old @settings
-
-  // The first code that's typed is agreed, unless it's ambiguous.
-  claim if old @game is none and commands.parse(line) returns :agree(:typed(winks)) {
-    agreed_winks(self) == if codes.is_ambiguous(winks) { none } else { some(winks) }
-  }
-
-  // After that, a change is paid for, and takes the winks that were typed, or new ones if none
-  // were. No other line changes the code.
-  claim if old @game is some(was) {
-    @game is some(now)
-      and if commands.parse(line) returns command and is_fair_change(was.board, command) {
-        referee.paid_for_change(was.board, now.board, :player)
-          and if command is :change(:typed(winks)) {
-            agreed_winks(self) == winks
-          } else {
-            agreed_winks(self) != agreed_winks(old self)
-          }
-      } else {
-        game.keeps_player_code(was.board, now.board)
-      }
-  }
-
-  // Any other change leaves everything as it was.
-  claim if old @game is some(was)
-      and commands.parse(line) returns command
-      and command is :change(_)
-      and not is_fair_change(was.board, command) {
-    identical(self, old self)
-  }
-
-  // The partner reads a signal that's typed by the agreed code.
-  claim if old @game is some(was)
-      and was.board.phase == :signaling(:player)
-      and commands.parse(line) returns :send(:typed(signal))
-      and was.board.code(:player).comet_for(signal) is some(claimed) {
-    @game is some(now)
-      and now.board.sightings(:player)
-        == was.board.sightings(:player) + [sleuth.Sighting { signal, claimed }]
-  }
-
-  // Whatever the code, naming a comet on the player's turn sends the partner there.
-  claim if old @game is some(was)
-      and was.board.phase == :signaling(:player)
-      and commands.parse(line) returns :pick(comet) {
-    @game is some(now)
-      and now.board.sightings(:player).size == was.board.sightings(:player).size + 1
-      and now.board.sightings(:player).last()?.claimed == comet
-  }
-
-  // The rivals catch every repeat, whether it was typed, drafted or left to the partner.
-  claim every play returned events {
-    if old @game is some(was)
-        and events.first() is some(:raced(:player, race))
-        and was.board.sightings(:player).any(earlier => earlier.signal == race.signal) {
-      race.winner == :rivals
-    }
-  }
-
-  // The player signals, guesses and chases what was typed.
-  claim before Game.send_comet(_, comet, runs) {
-    commands.parse(line) returns command
-      and if command is :send(:buried(named, asked)) {
-        named == comet and asked == runs
-      } else {
-        command == :pick(comet)
-      }
-  }
-
-  claim before Game.guess(_, code) {
-    commands.parse(line) returns :guess(winks) and code.winks == winks
-  }
-
-  claim before Game.chase(_, comet) {
-    commands.parse(line) returns command
-      and command is :pick(named) | :chase(named)
-      and named == comet
-  }
-
-  // A new guess at a code that's still secret is judged and paid, once.
-  claim if old @game is some(was)
-      and not was.board.is_guessed(:rivals)
-      and commands.parse(line) returns :guess(winks)
-      and not codes.is_ambiguous(winks)
-      and not was.board.crossed_off(:rivals).any(code => code.winks == winks) {
-    is_right = winks == was.board.code(:rivals).winks
-    @game is some(now)
-      and now.board.is_guessed(:rivals) == is_right
-      and keeps_wrong_guesses(was.board, now.board, :guess(winks))
-      and now.board.score(:player) - was.board.score(:player)
-        == if is_right { referee.guess_prize } else { -referee.guess_penalty }
-  }
-
-  // The player never pays twice for a wrong guess: it's crossed off, and then refused for free.
-  claim every play(_, move) returned _ {
-    old @game is some(was)
-      and @game is some(now)
-      and keeps_wrong_guesses(was.board, now.board, move)
-  }
-
-  claim if old @game is some(was)
-      and not was.board.is_guessed(:rivals)
-      and commands.parse(line) returns :guess(winks)
-      and was.board.crossed_off(:rivals).any(code => code.winks == winks) {
-    identical(self, old self) and result == [notebook.guessed_before]
-  }
-
-  // Naming a comet on the rivals' turn races them, and wins it if their signal meant that one.
-  claim if old @game is some(was)
-      and was.board.phase is :chasing(:rivals, signal)
-      and commands.parse(line) returns command
-      and command is :pick(comet) | :chase(comet) {
-    @game is some(now)
-      and now.board.sightings(:rivals).size == was.board.sightings(:rivals).size + 1
-      and (now.board.score(:player) > was.board.score(:player))
-        == (was.board.code(:rivals).comet_for(signal) == comet)
-  }
-
-  // No score changes without a move, or by more or less than its news tells.
-  claim if old @game is some(was) and play never called {
-    @game is some(now) and now.board == was.board
-  }
-
-  claim every play returned events {
-    old @game is some(was)
-      and @game is some(now)
-      and game.is_accounted_for(was.board, now.board, events)
-  }
-
   // A question, or a line that's refused, leaves no trace, even in the dice.
   claim if is_question(line) and old @game is not none { identical(self, old self) }
   claim if Session.obey failed _ { identical(self, old self) }

@@ -1,0 +1,56 @@
+// The player may name the rivals' code, for a prize if it's right and a penalty if not.
+part of session
+
+// A wrong guess joins the codes that are crossed off, and only a change of the rivals' clears them.
+spec fn keeps_wrong_guesses(before: Match, after: Match, move: Command) -> Bool {
+  was = before.crossed_off(:rivals)
+  now = after.crossed_off(:rivals)
+  if move is :guess(winks) and winks != before.code(:rivals).winks {
+    now.last() is some(code) and code.winks == winks and now == was + [code]
+  } else if referee.is_same_era(before, after, :rivals) {
+    now == was
+  } else {
+    now.is_empty()
+  }
+}
+
+pub fn guess_is_judged_once(edit talk: Session, line: Str) {
+  // A new guess at a code that's still secret is judged and paid, once.
+  claim if old talk.game is some(was)
+      and not was.board.is_guessed(:rivals)
+      and commands.parse(line) returns :guess(winks)
+      and not codes.is_ambiguous(winks)
+      and not was.board.crossed_off(:rivals).any(code => code.winks == winks) {
+    is_right = winks == was.board.code(:rivals).winks
+    talk.game is some(now)
+      and now.board.is_guessed(:rivals) == is_right
+      and keeps_wrong_guesses(was.board, now.board, :guess(winks))
+      and now.board.score(:player) - was.board.score(:player)
+        == if is_right { referee.guess_prize } else { -referee.guess_penalty }
+  }
+
+  // No other code is guessed than the one that was typed.
+  claim before Game.guess(_, code) {
+    commands.parse(line) returns :guess(winks) and code.winks == winks
+  }
+
+  _ = talk.respond(line)
+}
+
+pub fn wrong_guess_is_paid_for_once(edit talk: Session, line: Str) -> List<Text> {
+  // A wrong guess is crossed off, and then refused for free.
+  claim every play(_, move) returned _ {
+    old talk.game is some(was)
+      and talk.game is some(now)
+      and keeps_wrong_guesses(was.board, now.board, move)
+  }
+
+  claim if old talk.game is some(was)
+      and not was.board.is_guessed(:rivals)
+      and commands.parse(line) returns :guess(winks)
+      and was.board.crossed_off(:rivals).any(code => code.winks == winks) {
+    identical(talk, old talk) and result == [notebook.guessed_before]
+  }
+
+  talk.respond(line)
+}
