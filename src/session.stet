@@ -1,6 +1,9 @@
 // The whole conversation: a line from the player goes in, and lines for the player come out.
-part rules/agreeing, rules/changing, rules/drafting, rules/guessing, rules/racing
-part rules/scoring, rules/secrecy
+//
+// The rules that it keeps are in rules/, where each kind has a file of claims and a file of tests.
+// The game never calls the functions there. Each states one rule, and is proved for every input.
+part rules/agreeing, rules/asking, rules/changing, rules/drafting, rules/ending, rules/guessing
+part rules/racing, rules/scoring, rules/secrecy, rules/studying
 
 import ./codes { Ambiguous, Code, Comet }
 import ./commands { CodeChoice, Command, Typo }
@@ -40,108 +43,10 @@ pub fn Session.new(settings: Settings) -> Session {
   Session { settings, drafts: Drafts(settings.seed) }
 }
 
-// The line is a typo, or a command that makes no move and doesn't end the match.
-spec fn is_question(line: Str) -> Bool {
-  if commands.parse(line) returns command {
-    command is :study(_) | :try_out(_) | :agree(_) | :look | :help
-  }
-}
-
-// The move that a command asks for. Sending a draft is the same move as typing its flickers.
-spec fn move_for(talk: Session, command: Command) -> Command? {
-  match command {
-    :pick(_) | :send(_) | :chase(_) | :change(_) | :guess(_) => command
-    :send_draft(number) if 1 <= number <= talk.drafts.signals.size =>
-      :send(:typed(talk.drafts.signals[number - 1]))
-    else => none
-  }
-}
-
-// This is `play` in a form that a claim can call.
-fn after_move(before: Game, move: Command) -> Game {
-  var after = before
-  _ = play(edit after, move)
-  after
-}
-
 pub fn Session.opening(self) -> List<Text> { [screen.welcome, ""] + @prompt() }
 
 // This uses no port, so the reply is all that the player gets to see.
 pub fn Session.respond(edit self, line: Str) -> List<Text> uses nothing {
-  // A question, or a line that's refused, leaves no trace, even in the dice.
-  claim if is_question(line) and old @game is not none { identical(self, old self) }
-  claim if Session.obey failed _ { identical(self, old self) }
-
-  // The notebook's answer about this match is the whole reply.
-  claim if old @game is some(was)
-      and commands.parse(line) returns command
-      and consult(was.board, command) returns some(answer) {
-    result == answer
-  }
-
-  // So is the prompt to `look`, and the help to `help`.
-  claim if old @game is some(was) and commands.parse(line) returns :look {
-    result == screen.prompt(was.board)
-  }
-
-  claim if commands.parse(line) returns :help { result == [screen.help] }
-
-  // The reply to a move says nothing more than this, until the match is over.
-  claim every play(played, _) returned events {
-    @is_over or result == screen.news(events) + [""] + screen.prompt(played.board)
-  }
-
-  claim every play(played, command) returned events {
-    keeps_rivals_secrets(events, command, played.board)
-  }
-
-  claim every play failed problem {
-    if problem is Refusal(reason) { result == [screen.refusal(reason)] }
-  }
-
-  // Until the last race is run, nothing but quitting ends a match.
-  claim if @is_over and not old @is_over {
-    commands.parse(line) returns :quit or (@game is some(now) and now.board.phase is :finished)
-  }
-
-  // The report reveals every code, so it only comes when the player asks for it, or there's nothing
-  // left to play for.
-  claim before report.closing(board) {
-    commands.parse(line) returns :quit
-      or (board.phase is :finished
-        and (commands.parse(line) returns :done or board.is_guessed(:rivals)))
-  }
-
-  // `done` ends a match after its last race, and until then it changes nothing.
-  claim if commands.parse(line) returns :done {
-    if old @game is some(was) and was.board.phase is :finished {
-      @is_over
-    } else {
-      identical(self, old self) and result == [screen.not_over]
-    }
-  }
-
-  // Quitting ends the match, and so does a move that leaves nothing to play for.
-  claim if commands.parse(line) returns :quit { @is_over }
-  claim every play(played, _) returned _ {
-    if played.board.phase is :finished and played.board.is_guessed(:rivals) { @is_over }
-  }
-
-  // The reply that ends a match has its report, just before the two lines about the seed.
-  claim if @is_over and not old @is_over and @game is some(ended) {
-    closing = report.closing(ended.board)
-    end = result.size - 2
-    end >= closing.size and result[end - closing.size..end] == closing
-  }
-
-  claim if report.closing called { @is_over }
-  claim if @is_over and not old @is_over {
-    commands.parse(line) returns :quit
-      or (@game is some(now)
-        and now.board.phase is :finished
-        and (commands.parse(line) returns :done or now.board.is_guessed(:rivals)))
-  }
-
   @obey(commands.parse(line)) catch e {
     match e {
       Typo(typo) => [typo.advice]
@@ -175,51 +80,6 @@ fn Session.prompt(self) -> List<Text> {
 }
 
 fn Session.obey(edit self, command: Command) -> List<Text> {
-  // A refusal or a question changes nothing.
-  claim if fails { identical(self, old self) }
-  claim if old @game is not none
-      and command is :study(_) | :try_out(_) | :agree(_) | :look | :help {
-    identical(self, old self)
-  }
-
-  // The reply to drafting is just the drafts, under the numbers by which they're sent.
-  claim every Drafts.add(_, board, choice) returned at {
-    command == :draft(choice)
-      and @game is some(now)
-      and now.board == board
-      and succeeds
-      and result == screen.draft(board, at + 1, @drafts.signals[at])
-  }
-
-  claim if succeeds and command is :list_drafts and @game is some(now) {
-    result == screen.draft_list(now.board, @drafts.signals)
-  }
-
-  // Drafting changes nothing but the drafts.
-  claim if command is :draft(_) | :list_drafts | :send_draft(_)
-      and move_for(old self, command) is none {
-    identical(self, Session { ..old self, drafts: @drafts })
-  }
-
-  // What a move does depends on the game alone, and not on the drafts.
-  claim if old @game is some(was) and move_for(old self, command) is some(asked) {
-    if after_move(was, asked) returns after {
-      succeeds
-        and identical(@game, some(after))
-        and @is_over
-          == (old @is_over or (after.board.phase is :finished and after.board.is_guessed(:rivals)))
-    } else {
-      fails and identical(self, old self)
-    }
-  }
-
-  // A signal or a paid change clears the drafts, and a guess leaves them alone.
-  claim if succeeds and command is :pick(_) | :send(_) | :send_draft(_) | :change(_) {
-    @drafts.signals.is_empty()
-  }
-
-  claim if command is :guess(_) { identical(@drafts, old @drafts) }
-
   match command {
     :help => return [screen.help]
     :look => return @prompt()
@@ -259,35 +119,6 @@ fn code_for(choice: CodeChoice) -> Code? {
 
 // Answers a command that makes no move.
 fn consult(board: Match, command: Command) -> List<Text>? {
-  // `study` works from just the codes that the team could have.
-  claim if command is :study(side) {
-    sleuth.Suspects.new called and every sleuth.Suspects.new returned found {
-      every code: Code {
-        found.codes.has(code) == referee.could_have(board, side, code)
-      }
-    }
-  }
-
-  // `try` passes just those that the rivals could have.
-  claim if command is :try_out(winks) and Code(winks) returns code {
-    succeeds
-      and result is some(lines)
-      and lines.last()
-        == if referee.could_have(board, :rivals, code) {
-          "That code fits every claim so far."
-        } else {
-          "That can't be their code."
-        }
-  }
-
-  // It reminds the player of a wrong guess exactly when the code is crossed off.
-  claim if command is :try_out(winks) and Code(winks) returns code {
-    succeeds
-      and result is some(lines)
-      and (lines.get(lines.size - 2) == notebook.guessed_before)
-        == board.crossed_off(:rivals).has(code)
-  }
-
   match command {
     :study(side) => study(board, side)
     :try_out(winks) => notebook.trial(

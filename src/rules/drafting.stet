@@ -3,6 +3,68 @@
 // flickers.
 part of session
 
+// The move that a command asks for. Sending a draft is the same move as typing its flickers.
+spec fn move_for(talk: Session, command: Command) -> Command? {
+  match command {
+    :pick(_) | :send(_) | :chase(_) | :change(_) | :guess(_) => command
+    :send_draft(number) if 1 <= number <= talk.drafts.signals.size =>
+      :send(:typed(talk.drafts.signals[number - 1]))
+    else => none
+  }
+}
+
+// This is `play` in a form that a claim can call.
+fn after_move(before: Game, move: Command) -> Game {
+  var after = before
+  _ = play(edit after, move)
+  after
+}
+
+pub fn drafting_shows_only_drafts(edit talk: Session, command: Command) -> List<Text> {
+  // The reply to drafting is just the drafts, under the numbers by which they're sent.
+  claim every Drafts.add(_, board, choice) returned at {
+    command == :draft(choice)
+      and talk.game is some(now)
+      and now.board == board
+      and succeeds
+      and result == screen.draft(board, at + 1, talk.drafts.signals[at])
+  }
+
+  claim if succeeds and command is :list_drafts and talk.game is some(now) {
+    result == screen.draft_list(now.board, talk.drafts.signals)
+  }
+
+  talk.obey(command)
+}
+
+pub fn drafts_last_until_signal_or_change(edit talk: Session, command: Command) -> List<Text> {
+  // A signal or a paid change clears the drafts, and a guess leaves them alone.
+  claim if succeeds and command is :pick(_) | :send(_) | :send_draft(_) | :change(_) {
+    talk.drafts.signals.is_empty()
+  }
+
+  claim if command is :guess(_) { identical(talk.drafts, old talk.drafts) }
+
+  talk.obey(command)
+}
+
+pub fn move_depends_on_game_alone(edit talk: Session, command: Command) -> List<Text> {
+  // What a move does depends on the game alone, and not on the drafts.
+  claim if old talk.game is some(was) and move_for(old talk, command) is some(asked) {
+    if after_move(was, asked) returns after {
+      succeeds
+        and identical(talk.game, some(after))
+        and talk.is_over
+          == (old talk.is_over
+            or (after.board.phase is :finished and after.board.is_guessed(:rivals)))
+    } else {
+      fails and identical(talk, old talk)
+    }
+  }
+
+  talk.obey(command)
+}
+
 spec fn same_but_for_drafts(one: Session, other: Session) -> Bool {
   one.settings == other.settings
     and identical(one.game, other.game)

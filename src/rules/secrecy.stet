@@ -1,6 +1,6 @@
-// Proves that no reply gives the rivals' code away, by comparing two matches in which that code may
-// be anything. The reply to a move is just its news and the next prompt, as `respond` claims, so
-// those two are compared in its place. Nothing in the game calls these functions.
+// No reply gives the rivals' code away. Most of these compare two matches in which that code may be
+// anything. The reply to a move is just its news and the next prompt, so those two are compared in
+// its place.
 part of session
 
 // All that the player is entitled to know. It leaves out the rivals' sky, their earlier codes, and
@@ -21,6 +21,23 @@ pub proof fn prompt_hides_code(one: Match, other: Match) {
   require same_for_player(one, other)
 
   claim screen.prompt(one) == screen.prompt(other)
+}
+
+pub fn move_tells_only_its_news(edit talk: Session, line: Str) -> List<Text> {
+  // The reply to a move says nothing more than this, until the match is over.
+  claim every play(played, _) returned events {
+    talk.is_over or result == screen.news(events) + [""] + screen.prompt(played.board)
+  }
+
+  claim every play(played, command) returned events {
+    keeps_rivals_secrets(events, command, played.board)
+  }
+
+  claim every play failed problem {
+    if problem is Refusal(reason) { result == [screen.refusal(reason)] }
+  }
+
+  talk.respond(line)
 }
 
 // Any code in a move's news was typed by the player or worked out from the player's signals, and
@@ -82,7 +99,8 @@ pub fn answer_hides_code(edit one: Session, edit other: Session, line: Str) -> B
   reply == other_reply
 }
 
-// The reply to `draft` is just these lines, as `obey` claims. A Match has no dice of the rivals'.
+// The reply to `draft` is just these lines, as `drafting_shows_only_drafts` claims. A Match has no
+// dice of the rivals'.
 pub proof fn draft_hides_code(one: Match, other: Match, number: Int, signal: Signal) {
   require same_for_player(one, other)
 
