@@ -1,13 +1,56 @@
+// Helpers for the tests in rules/, which play as a player would, a line at a time.
 import ./rivals { Level }
 import ./samples { code_of, signal_of }
 
-fn new_session(seed: Int, rounds: Int, level: Level = :keen) -> Session {
+const usual_code = "**.* *..* .*.*"
+
+const out_of_turn = "It isn't the time for that. Type look to see what's next."
+const wrong = "That isn't their code. You lose 2 points."
+const guessed_before = "You've already guessed that, and it was wrong."
+
+// A session that's waiting for a code.
+fn new_session(seed: Int = 7, rounds: Int = 12, level: Level = :keen) -> Session {
   Session(Settings { seed, rounds, level })
+}
+
+// Agrees the code, and makes one move for each word.
+fn played(
+  moves: Str = "",
+  seed: Int = 7,
+  rounds: Int = 12,
+  level: Level = :keen,
+  code: Str = usual_code,
+) -> Session {
+  var talk = new_session(seed, rounds, level)
+  _ = talk.say(code)
+  for move in moves.words() { _ = talk.say(move) }
+
+  talk
+}
+
+// Three codes explain the rivals' claims, but one of them has no wink in their new signal.
+fn with_two_codes_left() -> Session {
+  var talk = played("a c c c c b a b b c a a c a", seed: 3, level: :dozy, code: ".*.. *.*. *..*")
+  expect talk.say("c").contains("Their sun flickers  *..***....")
+  expect talk.say("study").contains("Only 2 codes fit")
+  talk
+}
+
+// The player has guessed the wrong one of those two.
+fn after_wrong_twin() -> Session {
+  var talk = with_two_codes_left()
+  expect talk.respond("guess .*** *.** .*..")[0] == wrong
+  talk
 }
 
 fn Session.say(edit self, line: Str) -> Text { @respond(line).join("\n") }
 
 fn Session.board(self) -> Match { (@game else panic("no code is agreed")).board }
+
+// The closing report's row for each code, the player's first.
+fn code_rows(report: [Text]) -> List<Text> {
+  report.filter(line => line.starts_with("  from round"))
+}
 
 // The winks that a prompt lists for the comets.
 fn winks_shown(reply: Str) -> Text {
@@ -17,10 +60,10 @@ fn winks_shown(reply: Str) -> Text {
 }
 
 test "an ambiguous code is refused, at the start and as a change, and costs nothing" {
-  var talk = new_session(7, 12)
+  var talk = new_session()
   expect talk.say("**.* *..* **.*") == "That code is ambiguous: Amber and Coral have the same wink."
   expect talk.say("amber") == screen.code_request
-  expect talk.say("**.* *..* .*.*").contains("Round 1 of 12")
+  expect talk.say(usual_code).contains("Round 1 of 12")
 
   before = talk.board()
   expect talk.say("change .... **** ****")
@@ -38,7 +81,7 @@ test "every code that can be typed is agreed as it was typed, unless two winks a
       starred = typed.replace("1", "*").replace("0", ".")
       expected = if Set.of([amber, beryl, coral]).size == 3 { starred } else { "refused" }
       for line in [typed, starred] {
-        var talk = new_session(7, 12)
+        var talk = new_session()
         expect winks_shown(talk.say(line)) == expected
         _ = talk.say("random")
         expect winks_shown(talk.say("change {line}")) == expected
@@ -48,7 +91,7 @@ test "every code that can be typed is agreed as it was typed, unless two winks a
 }
 
 test "a change costs what the prompt announced" {
-  var talk = new_session(7, 12)
+  var talk = new_session()
   expect talk.say("random").contains("A change costs 5 points.")
   changed = talk.say("change .... **** *...")
   expect changed.starts_with("You pay 5 points") and changed.contains("You -5, Rivals 0")
@@ -56,8 +99,7 @@ test "a change costs what the prompt announced" {
 }
 
 test "refused moves and free advice leave the match as it was" {
-  var talk = new_session(7, 12)
-  _ = talk.say("**.* *..* .*.*")
+  var talk = played()
   before = talk.board()
   (line, reply) = each(
     ("..........", "None of your winks"),
@@ -76,8 +118,8 @@ test "refused moves and free advice leave the match as it was" {
 }
 
 test "the same seed and moves repeat a match, even if a line was refused on the way" {
-  var first = new_session(7, 3), replay = new_session(7, 3)
-  expect first.say("**.* *..* .*.*") == replay.say("**.* *..* .*.*")
+  var first = new_session(rounds: 3), replay = new_session(rounds: 3)
+  expect first.say(usual_code) == replay.say(usual_code)
   expect first.say("amber .......").starts_with("Those decoys don't fit")
   for line in ["a", "b", "change random", "a", "b", "quit"] {
     expect first.say(line) == replay.say(line)
@@ -85,11 +127,9 @@ test "the same seed and moves repeat a match, even if a line was refused on the 
 }
 
 test "after the last comet, the player may still guess" {
-  var talk = new_session(7, 1)
-  for line in ["random", "a"] { _ = talk.say(line) }
-
+  var talk = played("a", rounds: 1, code: "random")
   expect talk.say("b").contains("That was the last comet.")
-  expect talk.say("a") == "It isn't the time for that. Type look to see what's next."
+  expect talk.say("a") == out_of_turn
   expect talk.say("change random").starts_with("There are no more signals")
   expect not talk.is_over
 
@@ -133,30 +173,14 @@ test "study and try both show the signal that's on its way" {
 }
 
 test "a comet is paid the worth that the prompt gave it" (seed: Int, comet: codes.Comet) {
-  var talk = new_session(seed, 12)
+  var talk = new_session(seed)
   row = talk.say("random").lines().first_where(line => line.contains(comet.title))
     else panic("the prompt lists each comet")
   expect talk.respond(comet.name)[2].ends_with(" gain {row.last_bytes(1)}.")
 }
 
-// Makes one move for each word, and returns the last reply.
-fn Session.say_each(edit self, moves: Str) -> Text {
-  var reply = ""
-  for move in moves.words() { reply = @say(move) }
-
-  reply
-}
-
-// Three codes explain the rivals' claims, but one of them has no wink in their new signal.
-fn narrowed_by_new_signal() -> Session {
-  var talk = new_session(3, 12, :dozy)
-  _ = talk.say(".*.. *.*. *..*")
-  expect talk.say_each("a c c c c b a b b c a a c a c").contains("Their sun flickers  *..***....")
-  talk
-}
-
 test "study doesn't list a code that has no wink in the signal on its way" {
-  var talk = narrowed_by_new_signal()
+  var talk = with_two_codes_left()
   expect talk.respond("study").last_items(4) == [
     "Only 2 codes fit (Amber, Beryl, Coral):",
     "  ....  *.**  .*..",
@@ -166,22 +190,21 @@ test "study doesn't list a code that has no wink in the signal on its way" {
 }
 
 test "try rules out a code that has no wink in the signal on its way" {
-  var talk = narrowed_by_new_signal()
+  var talk = with_two_codes_left()
   expect talk.respond("try **** *.** .*..").last_items(2)
     == ["   *..***....   has no wink (the new signal)", "That can't be their code."]
   expect talk.respond("try .*** *.** .*..").last() == "That code fits every claim so far."
 }
 
 test "quitting under a signal of the rivals' reports the count that study gives" {
-  var talk = narrowed_by_new_signal()
-  rows = talk.respond("quit").filter(line => line.starts_with("  from round"))
+  var talk = with_two_codes_left()
+  rows = code_rows(talk.respond("quit"))
   expect rows[0].ends_with("never guessed (20 codes still fit)")
   expect rows[rows.size - 1].ends_with("never guessed (2 codes still fit)")
 }
 
 test "the rivals' first signal rules out codes before it's claimed" {
-  var talk = new_session(7, 1)
-  _ = talk.say("**.* *..* .*.*")
+  var talk = played(rounds: 1)
   expect talk.say("a").contains("Their sun flickers  .*..*****.")
   expect talk.say("study").contains("\n2,640 codes fit.")
   expect talk.say("study mine").contains("\n952 codes fit.")
@@ -189,9 +212,7 @@ test "the rivals' first signal rules out codes before it's claimed" {
 }
 
 test "once the player's last signal is sent, a change is refused for free" {
-  var talk = new_session(7, 1)
-  for line in ["**.* *..* .*.*", "a"] { _ = talk.say(line) }
-
+  var talk = played("a", rounds: 1)
   for line in ["change random", "change **** .... *.*."] {
     expect talk.say(line) == "There are no more signals to send, so your code stays."
   }
@@ -206,25 +227,21 @@ test "once the player's last signal is sent, a change is refused for free" {
 }
 
 test "a change just before the last signal is accepted" {
-  var talk = new_session(7, 1)
-  _ = talk.say("**.* *..* .*.*")
+  var talk = played(rounds: 1)
   expect talk.say("change **** .... *.*.").contains("=== Round 1 of 1 ===  You -5, Rivals 0\n")
 }
 
 test "so is one on the rivals' turn before it, and the same winks count as a new code" {
-  var talk = new_session(7, 2)
-  for line in ["**.* *..* .*.*", "a"] { _ = talk.say(line) }
-
-  expect talk.say("change **.* *..* .*.*").starts_with("You pay 5 points")
+  var talk = played("a", rounds: 2)
+  expect talk.say("change {usual_code}").starts_with("You pay 5 points")
   prompt = talk.say("a")
   expect prompt.contains("=== Round 2 of 2 ===  You -1, Rivals 4\n")
   expect prompt.contains("Your code is fresh.")
 }
 
 test "the prompt only says that the rivals have guessed the code, since they can still miss" {
-  var talk = new_session(38, 12)
-  _ = talk.say("**.* *..* .*.*")
-  prompt = talk.say_each("a a b a c a ".repeat(3) + "a a b a")
+  var talk = played("a a b a c a ".repeat(3) + "a a b", seed: 38)
+  prompt = talk.say("a")
   expect prompt.contains("=== Round 12 of 12 ===")
   expect prompt.contains("\nThe rivals have guessed your code! A change costs 5 points.\n")
   expect talk.say("c").contains("The rivals lie in wait at Amber, in vain.")
@@ -233,9 +250,9 @@ test "the prompt only says that the rivals have guessed the code, since they can
 const not_over = "The match isn't over yet. Type quit to end it now."
 
 test "done is refused before there's a code and on either turn, where exit ends the match" {
-  var talk = new_session(7, 12)
+  var talk = new_session()
   expect talk.say("done") == not_over
-  for line in ["**.* *..* .*.*", "draft a"] { _ = talk.say(line) }
+  for line in [usual_code, "draft a"] { _ = talk.say(line) }
 
   expect talk.say("done") == not_over
   race = talk.respond("send 1")
@@ -246,23 +263,23 @@ test "done is refused before there's a code and on either turn, where exit ends 
 }
 
 test "done ends a match only after the last race" {
-  var talk = new_session(7, 1)
-  _ = talk.say("**.* *..* .*.*")
-  expect talk.say_each("a done") == not_over
+  var talk = played("a", rounds: 1)
+  expect talk.say("done") == not_over
   expect talk.say("a").ends_with("Type done to see the result.")
   expect talk.respond("done")[1] == "You 4, Rivals 4. It's a draw." and talk.is_over
 }
 
 test "quit and exit end a match at any time" {
-  var talk = new_session(7, 1)
-  _ = talk.say_each(each("", "random", "random a", "random a a"))
+  var talk = new_session(rounds: 1)
+  lines = each("", "random", "random a", "random a a")
+  for line in lines.words() { _ = talk.say(line) }
+
   _ = talk.say(each("quit", "exit"))
   expect talk.is_over
 }
 
 test "the rivals are waiting for every repeat of a signal" {
-  var talk = new_session(7, 12, each(Level.all))
-  _ = talk.say("**.* *..* .*.*")
+  var talk = played(level: each(Level.all))
   expect talk.respond("..**.*...*")[2].starts_with("The rivals lie in wait at Beryl, in vain.")
   for _ in 2..=12 {
     _ = talk.say("a")
@@ -271,9 +288,8 @@ test "the rivals are waiting for every repeat of a signal" {
 }
 
 test "a change to the same winks sets a signal aside, until it's been sent again" {
-  var talk = new_session(3, 12, :dozy)
-  for line in ["**.* *..* .*.*", "..**.*...*", "a", "change **.* *..* .*.*"] { _ = talk.say(line) }
-
+  var talk = played("..**.*...* a", seed: 3, level: :dozy)
+  _ = talk.say("change {usual_code}")
   expect talk.respond("..**.*...*")[2] == "The rivals lie in wait at Coral, in vain. You gain 2."
   _ = talk.say("a")
   expect talk.say("draft ..**.*...*").ends_with("Amber 952, Beryl 0, Coral 0. Plain.")
@@ -281,9 +297,10 @@ test "a change to the same winks sets a signal aside, until it's been sent again
 }
 
 test "a random change doesn't sell the player their own winks" {
-  var talk = new_session(799, 12)
+  var talk = new_session(seed: 799)
   expect winks_shown(talk.say("random")) == "***. .*.* ..**"
-  _ = talk.say_each("a a")
+  for move in ["a", "a"] { _ = talk.say(move) }
+
   changed = talk.say("change random")
   expect changed.starts_with("You pay 5 points") and changed.contains("You -5, Rivals 8\n")
   expect winks_shown(changed) != "***. .*.* ..**"
@@ -291,15 +308,13 @@ test "a random change doesn't sell the player their own winks" {
 }
 
 test "the same guess doesn't win again after the rivals have paid for a change" {
-  var talk = new_session(1996, 12)
-  _ = talk.say("**.* *..* .*.*")
+  var talk = played(seed: 1996)
   expect talk.respond("guess .*.. **.. ****")[0] == "That's their code! You gain 6 points."
   expect talk.say("a").contains("The rivals pay 5 points to change their code.")
-  expect talk.respond("guess .*.. **.. ****")[0] == "That isn't their code. You lose 2 points."
+  expect talk.respond("guess .*.. **.. ****")[0] == wrong
 
   ending = talk.respond("quit")
   expect ending[1] == "You 10, Rivals -5."
-  [_, first, second] = ending.filter(line => line.starts_with("  from round"))
-    else panic("the player had one code, and the rivals two")
+  [_, first, second] = code_rows(ending) else panic("the player had one code, and the rivals two")
   expect first.contains(".*..  **..  ****") and not second.contains(".*..  **..  ****")
 }

@@ -1,38 +1,4 @@
-// Guesses as a player would, a line at a time, and checks what the verdicts rule out.
-import ./codes { Comet }
-import ./game { Settings }
-import ./notebook
-import ./referee { Side }
-import ./rivals { Level }
-import ./session { Session }
-import ./sleuth { Suspects }
-
-const wrong = "That isn't their code. You lose 2 points."
-const guessed_before = "You've already guessed that, and it was wrong."
-
-fn Session.say(edit self, line: Str) -> Text { @respond(line).join("\n") }
-
-// Agrees the code, and makes one move for each word.
-fn played(settings: Settings, code: Str, moves: Str) -> Session {
-  var talk = Session(settings)
-  _ = talk.say(code)
-  for move in moves.words() { _ = talk.say(move) }
-
-  talk
-}
-
-fn usual_match(moves: Str = "", rounds: Int = 12) -> Session {
-  played(Settings { seed: 7, rounds, level: :keen }, "**.* *..* .*.*", moves)
-}
-
-// Two codes fitted, and the player has guessed the wrong one.
-fn after_wrong_twin() -> Session {
-  settings = Settings { seed: 3, rounds: 12, level: :dozy }
-  var talk = played(settings, ".*.. *.*. *..*", "a c c c c b a b b c a a c a c")
-  expect talk.say("study").contains("Only 2 codes fit")
-  expect talk.respond("guess .*** *.** .*..")[0] == wrong
-  talk
-}
+import ../rivals { Level }
 
 test "a wrong guess is paid for once, and the older refusals come first" {
   var talk = after_wrong_twin()
@@ -43,7 +9,7 @@ test "a wrong guess is paid for once, and the older refusals come first" {
 }
 
 test "a code that never fitted is crossed off too" {
-  var talk = usual_match("a a b a c a")
+  var talk = played("a a b a c a")
   expect talk.respond("try **** .... *.*.").last() == "That can't be their code."
   expect talk.respond("guess **** .... *.*.")[0] == wrong
   expect talk.say("guess **** .... *.*.") == guessed_before
@@ -59,14 +25,9 @@ test "try reads the signals by a crossed-off code, and then rules it out" {
 }
 
 test "try rules out a crossed-off code before any signal" {
-  var talk = usual_match()
+  var talk = played()
   _ = talk.say("guess **** .... *.*.")
   expect talk.respond("try **** .... *.*.") == [guessed_before, "That can't be their code."]
-}
-
-// The closing report's row for each code, the player's first.
-fn code_rows(report: [Text]) -> List<Text> {
-  report.filter(line => line.starts_with("  from round"))
 }
 
 test "study and the report leave out a crossed-off code" {
@@ -85,7 +46,7 @@ test "study and the report leave out a crossed-off code" {
 }
 
 test "a refused guess crosses nothing off" {
-  var talk = usual_match()
+  var talk = played()
   expect talk.say("guess **** **** ....").starts_with("That code is ambiguous")
   page = talk.say("study")
   expect page.contains("\n3,360 codes fit") and not page.contains("Crossed off")
@@ -100,7 +61,7 @@ test "the list outlives a right guess, and takes no more" {
 }
 
 test "a wrong guess says nothing about the player's own code" {
-  var talk = usual_match()
+  var talk = played()
   _ = talk.say("guess **** .... *.*.")
   page = talk.say("study")
   expect page.contains("\n3,359 codes fit")
@@ -112,7 +73,7 @@ test "a wrong guess says nothing about the player's own code" {
 }
 
 test "a wink goes with its last code, and wrong guesses are listed in order" {
-  var talk = usual_match("a a b a c a")
+  var talk = played("a a b a c a")
   before = talk.say("study")
   expect before.contains("\n132 codes fit") and amber_winks(before).ends_with("*..*")
 
@@ -136,7 +97,7 @@ fn amber_winks(page: Str) -> Str {
 }
 
 test "a wrong guess makes its winks less likely" {
-  var talk = usual_match("a a b a c a")
+  var talk = played("a a b a c a")
   expect amber_winks(talk.say("study")).starts_with("  Amber  ....")
   _ = talk.say("guess .... .*.. .**.")
   page = talk.say("study")
@@ -146,7 +107,7 @@ test "a wrong guess makes its winks less likely" {
 }
 
 test "codes are crossed off after the last race too" {
-  var talk = usual_match("a a", rounds: 1)
+  var talk = played("a a", rounds: 1)
   expect talk.say("study").contains("\n880 codes fit")
   expect talk.respond("guess .... .*.. .**.")[0] == wrong
   expect talk.say("guess .... .*.. .**.") == guessed_before
@@ -169,11 +130,11 @@ test "wrong guesses change nothing else in a match but the player's score" (
   comets: [Comet; 12],
 ) {
   set_time_limit(120s)
-  settings = Settings { seed, rounds: 12, level }
-  var guesser = played(settings, "random", ""), plain = played(settings, "random", "")
+  var guesser = played(seed: seed, level: level, code: "random")
+  var plain = played(seed: seed, level: level, code: "random")
   for comet in comets {
     // These would show in the player's own counts, or in the rivals' choice of signal.
-    board = (plain.game else panic("a code is agreed")).board
+    board = plain.board()
     for side in Side.all {
       for code in Suspects(board.sightings(side)).codes.first_items(3) {
         if code != board.code(:rivals) { _ = guesser.say("guess {notebook.show_code(code)}") }
@@ -187,7 +148,7 @@ test "wrong guesses change nothing else in a match but the player's score" (
 }
 
 test "after a right guess only that code fits, until the rivals change it" {
-  var talk = usual_match("a a b a c a")
+  var talk = played("a a b a c a")
   expect talk.respond("guess *..* .*.. **..")[0] == wrong
   expect talk.respond("guess **.* **** .**.")[0] == "That's their code! You gain 6 points."
   expect talk.respond("study").last_items(4) == [
@@ -209,7 +170,7 @@ test "after a right guess only that code fits, until the rivals change it" {
 }
 
 test "a right guess rules out the other codes before any signal" {
-  var talk = usual_match()
+  var talk = played()
   _ = talk.say("guess **.* **** .**.")
   expect talk.say("study")
     .ends_with("Only one code fits (Amber, Beryl, Coral):\n  **.*  ****  .**.")
@@ -217,8 +178,7 @@ test "a right guess rules out the other codes before any signal" {
 }
 
 test "the rivals' right guess leaves study mine as it was" {
-  settings = Settings { seed: 38, rounds: 12, level: :keen }
-  var talk = played(settings, "**.* *..* .*.*", "a a b b c c ".repeat(3))
+  var talk = played("a a b b c c ".repeat(3), seed: 38)
   expect talk.say("study mine").contains("\nOnly 2 codes fit")
   expect code_rows(talk.respond("quit"))[0].contains("guessed in round 9")
 }

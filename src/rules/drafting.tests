@@ -1,37 +1,21 @@
-// Drafts signals as a player would, a line at a time.
-import ./codes { Comet }
-import ./flickers { Signal, show }
-import ./game { Settings }
-import ./rivals { Level }
-import ./screen
-import ./session { Session }
+import ../drafts { verdict }
+import ../flickers { show }
+import ../rivals { Level }
 
 const no_drafts = "No drafts yet. Try draft amber."
 const no_wink = "None of your winks is in that signal, so it wasn't drafted."
 const too_many = "You've made all 6 drafts. Send one, or any other signal."
 const no_such_draft = "You have no such draft."
-const out_of_turn = "It isn't the time for that. Type look to see what's next."
-
-fn Session.say(edit self, line: Str) -> Text { @respond(line).join("\n") }
-
-// Agrees the usual code, and makes one move for each word.
-fn played(seed: Int, moves: Str = "", rounds: Int = 12) -> Session {
-  var talk = Session(Settings { seed, rounds, level: :keen })
-  _ = talk.say("**.* *..* .*.*")
-  for move in moves.words() { _ = talk.say(move) }
-
-  talk
-}
 
 fn with_three_drafts() -> Session {
-  var talk = played(7, "a a b a c a")
+  var talk = played("a a b a c a")
   for signal in ["**.*....**", "*...*..*.*", "...**..*.."] { _ = talk.say("draft {signal}") }
 
   talk
 }
 
 fn with_six_drafts() -> Session {
-  var talk = played(7)
+  var talk = played()
   for number in 1..=6 {
     expect talk.say("draft **.* {number.to_radix(2, 6)}").starts_with("Draft {number}  ")
   }
@@ -40,7 +24,7 @@ fn with_six_drafts() -> Session {
 }
 
 test "flickers are drafted once, however they're written, and only if they have a wink" {
-  var talk = played(7)
+  var talk = played()
   expect talk.say("drafts") == no_drafts
   expect talk.say("send 1") == no_such_draft
   expect talk.say("draft ..........") == no_wink
@@ -64,6 +48,15 @@ test "the drafts are listed in order, each with its counts and its verdict" {
   ]
 }
 
+test "a draft is misleading if another comet has more codes, and even if its own ties for most" {
+  expect verdict([8, 5, 60], :amber) == :misleading
+  expect verdict([5, 5, 6], :beryl) == :misleading
+  expect verdict([12, 26, 26], :beryl) == :even
+  expect verdict([1, 1, 1], :coral) == :even
+  expect verdict([5, 5, 6], :coral) == :plain
+  expect verdict([1, 0, 0], :amber) == :plain
+}
+
 test "a draft is sent by its number" {
   var talk = with_three_drafts()
   for line in ["send 0", "send 4"] { expect talk.say(line) == no_such_draft }
@@ -80,7 +73,7 @@ test "a draft is sent by its number" {
 }
 
 test "a draft warns of the rivals' guess, until they've got the code" {
-  var talk = played(38, "a a b a c a a a b a c a a a b a")
+  var talk = played("a a b a c a a a b a c a a a b a", seed: 38)
   expect talk.say("look").contains("\n4 codes fit")
   expect talk.respond("draft .....*.***") == [
     "Draft 1  ....[.*.*]**  means Coral, worth 3",
@@ -130,12 +123,12 @@ test "a guess, a question or a refused line leaves the drafts alone" {
 
 test "a paid change clears the drafts, even to the same winks" {
   var talk = with_six_drafts()
-  expect talk.say("change **.* *..* .*.*").starts_with("You pay 5 points")
+  expect talk.say("change {usual_code}").starts_with("You pay 5 points")
   expect talk.say("drafts") == no_drafts
   expect talk.say("draft **.*....**").starts_with("Draft 1  ")
 }
 
-test "so does any signal" {
+test "sending any signal clears the drafts" {
   var talk = with_six_drafts()
   expect talk.say(each("b", "beryl ***", "*..*......", "send 6")).starts_with("Your sun flickers")
   _ = talk.say("a")
@@ -153,8 +146,8 @@ test "there's only drafting on the player's turn" {
     "send 0",
     "send 1",
   )
-  var codeless = Session(Settings { seed: 7, rounds: 12, level: :keen })
-  var chasing = played(7, "a"), finished = played(7, "a a", rounds: 1)
+  var codeless = new_session()
+  var chasing = played("a"), finished = played("a a", rounds: 1)
   expect codeless.say(line) == screen.code_request
   expect chasing.say(line) == out_of_turn
   expect finished.say(line) == out_of_turn
@@ -164,7 +157,7 @@ test "there's only drafting on the player's turn" {
 fn flickers_in(reply: Str) -> Text { reply[9..21].replace("[", "").replace("]", "") }
 
 test "a comet gets a new draft each time, until every signal that would do is one" {
-  var talk = played(7)
+  var talk = played()
   var replies = List<Text>()
   for number in 1..=4 {
     reply = talk.say("draft amber **.*....*")
@@ -183,7 +176,7 @@ test "a comet gets a new draft each time, until every signal that would do is on
 
   listed = talk.respond("drafts")
   expect listed.count(line => line.starts_with("Draft")) == 6
-  expect talk.say("guess **** .... *.*.").starts_with("That isn't their code. You lose 2 points.")
+  expect talk.say("guess **** .... *.*.").starts_with(wrong)
   expect talk.say("change **** **** *.*.").starts_with("That code is ambiguous")
   expect talk.respond("drafts") == listed
   expect talk.say("change **** .... *.*.").starts_with("You pay 5 points")
@@ -192,7 +185,7 @@ test "a comet gets a new draft each time, until every signal that would do is on
 }
 
 test "the draft that's shown again is the earliest with both that comet and those decoys" {
-  var talk = played(7)
+  var talk = played()
   expect talk.say("draft **.*......").contains("means Amber")
   expect talk.say("draft .*.**.*...").contains("means Coral")
 
@@ -206,7 +199,7 @@ test "the draft that's shown again is the earliest with both that comet and thos
 }
 
 test "drafts don't change the signal that a plain comet sends, or what the rivals do" {
-  var talk = played(7)
+  var talk = played()
   for line in ["draft a", "draft b", "draft c"] { _ = talk.say(line) }
 
   reply = talk.say("a")
@@ -216,7 +209,7 @@ test "drafts don't change the signal that a plain comet sends, or what the rival
 }
 
 test "the same seed gives the same drafts, even if some were refused or shown again" (seed: Int) {
-  var first = played(seed), replay = played(seed)
+  var first = played(seed: seed), replay = played(seed: seed)
   for line in ["a **.*......", "a", "b", "b", "c", "c"] {
     expect first.say("draft {line}") == replay.say("draft {line}")
   }
@@ -226,7 +219,7 @@ test "the same seed gives the same drafts, even if some were refused or shown ag
 }
 
 test "each turn has fresh drafts, even for a player who only sends typed flickers" {
-  var talk = played(7), seen = Set<Text>()
+  var talk = played(), seen = Set<Text>()
   for _ in 0..6 {
     signal = flickers_in(talk.say("draft a"))
     seen.add(signal)
@@ -239,8 +232,7 @@ test "each turn has fresh drafts, even for a player who only sends typed flicker
 
 test "every draft that's sent does what it said" (seed: Int, level: Level, comets: [Comet; 16]) {
   set_time_limit(120s)
-  var talk = Session(Settings { seed, rounds: comets.size, level })
-  _ = talk.say("random")
+  var talk = played(seed: seed, rounds: comets.size, level: level, code: "random")
   for comet in comets {
     draft = talk.respond("draft {comet.name}")
     news = talk.respond("send 1")
@@ -288,8 +280,7 @@ test "a match is the same with its drafting taken out" (
   steps: [Step; 40],
 ) {
   set_time_limit(120s)
-  settings = Settings { seed, rounds: 4, level }
-  var drafter = Session(settings), plain = Session(settings)
+  var drafter = new_session(seed, 4, level), plain = new_session(seed, 4, level)
   expect drafter.say("random") == plain.say("random")
   for step in steps {
     line = line_for(step)
