@@ -182,3 +182,22 @@ test "the rivals' right guess leaves study mine as it was" {
   expect talk.say("study mine").contains("\nOnly 2 codes fit")
   expect code_rows(talk.respond("quit"))[0].contains("guessed in round 9")
 }
+
+test "after the last comet, the player may still guess" {
+  var talk = played("a", rounds: 1, code: "random")
+  expect talk.say("b").contains("That was the last comet.")
+  expect talk.say("a") == out_of_turn
+  expect talk.say("change random").starts_with("There are no more signals")
+  expect not talk.is_over
+
+  ending = talk.say("guess {notebook.show_code(talk.board().code(:rivals))}")
+  expect ending.contains("guessed in round 1, after 1 signal") and talk.is_over
+}
+
+test "the prompt only says that the rivals have guessed the code, since they can still miss" {
+  var talk = played("a a b a c a ".repeat(3) + "a a b", seed: 38)
+  prompt = talk.say("a")
+  expect prompt.contains("=== Round 12 of 12 ===")
+  expect prompt.contains("\nThe rivals have guessed your code! A change costs 5 points.\n")
+  expect talk.say("c").contains("The rivals lie in wait at Amber, in vain.")
+}

@@ -1,0 +1,30 @@
+const not_over = "The match isn't over yet. Type quit to end it now."
+
+test "done is refused before there's a code and on either turn, where exit ends the match" {
+  var talk = new_session()
+  expect talk.say("done") == not_over
+  for line in [usual_code, "draft a"] { _ = talk.say(line) }
+
+  expect talk.say("done") == not_over
+  race = talk.respond("send 1")
+  expect race[0] == "Your sun flickers   **.*.**.*."
+  expect race[2] == "The rivals lie in wait at Beryl, in vain. You gain 4."
+  expect talk.say("DONE") == not_over and not talk.is_over
+  expect talk.respond("exit")[0] == "=== Stopped in round 1 of 12 ===" and talk.is_over
+}
+
+test "done ends a match only after the last race" {
+  var talk = played("a", rounds: 1)
+  expect talk.say("done") == not_over
+  expect talk.say("a").ends_with("Type done to see the result.")
+  expect talk.respond("done")[1] == "You 4, Rivals 4. It's a draw." and talk.is_over
+}
+
+test "quit and exit end a match at any time" {
+  var talk = new_session(rounds: 1)
+  lines = each("", "random", "random a", "random a a")
+  for line in lines.words() { _ = talk.say(line) }
+
+  _ = talk.say(each("quit", "exit"))
+  expect talk.is_over
+}
