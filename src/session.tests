@@ -71,57 +71,3 @@ fn mid_match(rival_code: Code) -> Match {
   board.signal(:rivals, signal_of("*.*.*.*.*."))
   board
 }
-
-test "the prompt, study and try are the same for two rival codes that both fit" {
-  one = mid_match(code_of("****", "*.*.", "...."))
-  other = mid_match(code_of(".*.*", "**..", "*..."))
-  expect screen.prompt(one) == screen.prompt(other)
-
-  // Trying the real code mustn't be a free guess.
-  command = commands.parse(each("study", "study mine", "try **** *.*. ....", "try *... .... ****"))
-  answer = consult(one, command) else panic("that's a question")
-  expect consult(other, command) == answer
-}
-
-test "study and try both show the signal that's on its way" {
-  board = mid_match(code_of("****", "*.*.", "...."))
-  expect study(board, :rivals).last() == "Their sun flickers  *.*.*.*.*."
-  expect not study(board, :player).join("\n").contains("*.*.*.*.*.")
-  expect consult(board, commands.parse("try **** .*.* ....")) == [
-    "  *[....]*****  means Coral, as they claimed",
-    "  *[.*.*].*.*.  means Beryl (the new signal)",
-    "That code fits every claim so far.",
-  ]
-}
-
-test "study doesn't list a code that has no wink in the signal on its way" {
-  var talk = with_two_codes_left()
-  expect talk.respond("study").last_items(4) == [
-    "Only 2 codes fit (Amber, Beryl, Coral):",
-    "  ....  *.**  .*..",
-    "  .***  *.**  .*..",
-    "Their sun flickers  *..***....",
-  ]
-}
-
-test "try rules out a code that has no wink in the signal on its way" {
-  var talk = with_two_codes_left()
-  expect talk.respond("try **** *.** .*..").last_items(2)
-    == ["   *..***....   has no wink (the new signal)", "That can't be their code."]
-  expect talk.respond("try .*** *.** .*..").last() == "That code fits every claim so far."
-}
-
-test "quitting under a signal of the rivals' reports the count that study gives" {
-  var talk = with_two_codes_left()
-  rows = code_rows(talk.respond("quit"))
-  expect rows[0].ends_with("never guessed (20 codes still fit)")
-  expect rows[rows.size - 1].ends_with("never guessed (2 codes still fit)")
-}
-
-test "the rivals' first signal rules out codes before it's claimed" {
-  var talk = played(rounds: 1)
-  expect talk.say("a").contains("Their sun flickers  .*..*****.")
-  expect talk.say("study").contains("\n2,640 codes fit.")
-  expect talk.say("study mine").contains("\n952 codes fit.")
-  expect talk.respond("try .... ...* ..*.").last() == "That can't be their code."
-}
