@@ -35,3 +35,8 @@ test "a replacement is drawn again only if the old code comes up" (seed: Int, ot
   dice = random.new(seed)
   expect Code.random_other_than(first, edit dice) == second
 }
+
+test "a random code can always be made" (seed: Int) {
+  var dice = random.new(seed)
+  expect Set.of(Code.random(edit dice).winks).size == 3
+}

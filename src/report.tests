@@ -1,17 +1,4 @@
-import ./codes { Comet }
-import ./samples { code_of, signal_of }
-
-// With this seed, the player's Amber is worth 4 and then 3, and the rivals' Coral 2 and then 4.
-fn new_match(rounds: Int) -> Match {
-  Match(7, rounds, code_of("**.*", "*..*", ".*.*"), code_of("****", "*.*.", "...."))
-}
-
-fn play_round(edit board: Match, rivals_chase: Comet, player_chases: Comet) {
-  board.signal(:player, signal_of("..**.*...."))
-  _ = board.chase(:rivals, rivals_chase)
-  board.signal(:rivals, signal_of("*....*****"))
-  _ = board.chase(:player, player_chases)
-}
+import ./samples { code_of, new_match, play_round, signal_of }
 
 test "the report has every code, and the moment that each was guessed" {
   var board = new_match(2)

@@ -63,8 +63,3 @@ test "they change a code that's guessed or losing, unless it's too late to pay" 
   expect not wants_change(:keen, is_guessed: false, losses_in_a_row: 3, signals_left: 9)
   expect not wants_change(:keen, is_guessed: true, losses_in_a_row: 9, signals_left: 2)
 }
-
-test "a random code can always be made" (seed: Int) {
-  var dice = random.new(seed)
-  expect Set.of(Code.random(edit dice).winks).size == 3
-}

@@ -1,12 +1,8 @@
 import ./codes { Reading }
-import ./samples { code_of, signal_of }
-
-fn new_match() -> Match {
-  Match(7, 12, code_of("**.*", "*..*", ".*.*"), code_of("****", "*.*.", "...."))
-}
+import ./samples { new_match, signal_of }
 
 test "the player's turn shows the code, the worths and the price of a change" {
-  expect prompt(new_match()) == [
+  expect prompt(new_match(rounds: 12)) == [
     "=== Round 1 of 12 ===  You 0, Rivals 0",
     "  Amber  **.*  worth 4",
     "  Beryl  *..*  worth 2",
@@ -17,7 +13,7 @@ test "the player's turn shows the code, the worths and the price of a change" {
 }
 
 test "the rivals' code is only shown once it's guessed" {
-  var board = new_match()
+  var board = new_match(rounds: 12)
   board.signal(:player, signal_of("..**.*...."))
   _ = board.chase(:rivals, :amber)
   board.signal(:rivals, signal_of("*....*****"))

@@ -1,6 +1,6 @@
 // Helpers for the tests in rules/, which play as a player would, a line at a time.
 import ./rivals { Level }
-import ./samples { code_of, signal_of }
+import ./samples { new_match, play_round, signal_of }
 
 const usual_code = "**.* *..* .*.*"
 
@@ -61,11 +61,8 @@ fn winks_shown(reply: Str) -> Text {
 
 // Both teams have had one signal claimed, and the rivals' second is on its way.
 fn mid_match(rival_code: Code) -> Match {
-  var board = Match(7, 12, code_of("**.*", "*..*", ".*.*"), rival_code)
-  board.signal(:player, signal_of("..**.*...."))
-  _ = board.chase(:rivals, :amber)
-  board.signal(:rivals, signal_of("*....*****"))
-  _ = board.chase(:player, :amber)
+  var board = new_match(12, rival_code)
+  play_round(edit board, :amber, :amber)
   board.signal(:player, signal_of("..*..*...."))
   _ = board.chase(:rivals, :amber)
   board.signal(:rivals, signal_of("*.*.*.*.*."))
