@@ -32,3 +32,17 @@ test "a bad option is refused" with scenarios {
     }
   })
 }
+
+test "--help lists the options, and starts no match" with scenarios {
+  with_game(() => {
+    shown = run_command("--help")
+    expect shown.exit_code == 0 and not shown.stdout.contains("Give your partner")
+    for (option, detail) in [
+      ("--rivals", "(one of dozy, keen, ruthless) (keen by default)"),
+      ("--rounds", "(12 by default)"),
+      ("--seed", "replay a match"),
+    ] {
+      expect shown.stdout.lines().any(line => line.contains(option) and line.contains(detail))
+    }
+  })
+}

@@ -28,3 +28,14 @@ test "every code that can be typed is agreed as it was typed, unless two winks a
     }
   }
 }
+
+test "before there's a code, a question or a move only gets the request for one" {
+  var talk = new_session()
+  line = each("study", "try **** .... *.*.", "guess **** .... *.*.", "change random", "")
+  expect talk.say(line).lines() == [
+    "Give your partner three different winks, for Amber, Beryl and Coral,",
+    "such as  **.* *..* .*.*  (or type random, or help).",
+  ]
+  expect talk.say(each("?", "rules")) == screen.help
+  expect talk.say("quit") == "The comets pass unclaimed."
+}

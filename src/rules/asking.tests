@@ -25,3 +25,12 @@ test "the same seed and moves repeat a match, even if a line was refused on the 
     expect first.say(line) == replay.say(line)
   }
 }
+
+test "a command with a word too many is a typo, and the match goes on" {
+  var talk = played()
+  for line in ["quit now", "done drafting", "study theirs"] {
+    expect talk.say(line) == "That isn't a command. Type help to list them."
+  }
+
+  expect talk.respond("a")[0] == "Your sun flickers   **.*....**" and not talk.is_over
+}

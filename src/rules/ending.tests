@@ -28,3 +28,21 @@ test "quit and exit end a match at any time" {
   _ = talk.say(each("quit", "exit"))
   expect talk.is_over
 }
+
+test "the last race ends the match by itself if the rivals' code is guessed" {
+  var talk = played("a a", rounds: 3)
+  _ = talk.say("guess **.* **** .**.")
+
+  // With only two signals left, they keep their code.
+  known = "You know their code (Amber, Beryl, Coral):  **.*  ****  .**."
+  expect talk.respond("b").has(known)
+  _ = talk.say("c")
+  expect talk.respond("c").has(known) and not talk.is_over
+
+  ending = talk.respond("c")
+  expect ending.has("You 19, Rivals 6. Your planets win by 13!") and talk.is_over
+  expect code_rows(ending) == [
+    "  from round 1    **.*  *..*  .*.*   never guessed (76 codes still fit)",
+    "  from round 1    **.*  ****  .**.   guessed in round 2, after 1 signal",
+  ]
+}

@@ -154,3 +154,12 @@ test "the rivals' right guess leaves study mine as it was" {
   expect talk.say("study mine").contains("\nOnly 2 codes fit")
   expect code_rows(talk.respond("quit"))[0].contains("guessed in round 9")
 }
+
+test "the player's change doesn't make the notebook forget a right guess" {
+  var talk = played()
+  _ = talk.say("guess **.* **** .**.")
+  expect talk.say("change **** .... *.*.").contains("===  You 1, Rivals 0\n")
+  expect talk.say("study mine").contains("\n3,360 codes fit")
+  expect talk.respond("study").last_items(2)
+    == ["Only one code fits (Amber, Beryl, Coral):", "  **.*  ****  .**."]
+}
