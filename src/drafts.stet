@@ -8,7 +8,7 @@ import ./flickers { Flicker, Signal }
 import ./referee { Match }
 import ./rivals
 import ./sky { Worth }
-import ./sleuth { Suspects }
+import ./sleuth { Evidence, Suspects }
 
 pub const max_drafts = 6
 
@@ -108,7 +108,7 @@ pub table Verdict | title: Str {
 // Returns none for a signal that has none of the player's winks.
 pub fn forecast(board: Match, signal: Signal) -> Forecast? {
   reading = try board.code(:player).read(signal)
-  votes = Suspects(board.sightings(:player)).votes(signal)
+  votes = Suspects(Evidence.for_rivals(board.sightings(:player))).votes(signal)
   Forecast {
     reading,
     worth: board.worths(:player)[Int(reading.comet)],

@@ -1,5 +1,5 @@
 import ./samples { code_of, signal_of }
-import ./sleuth { Suspects }
+import ./sleuth { Evidence, Suspects }
 
 fn new_game(seed: Int, level: Level, code: Code? = none) -> Game {
   Game(Settings { seed, rounds: 12, level }, code)
@@ -65,10 +65,10 @@ fn play_sensibly(seed: Int, level: Level) -> Match {
 
     worths = game.board.worths(:player)
     _ = game.send_comet(Comet.all.max_by(comet => worths[Int(comet)]) else :amber, [])
-    votes = Suspects(game.board.sightings(:rivals)).votes(game.rival_signal())
+    votes = Suspects(Evidence.for_rivals(game.board.sightings(:rivals))).votes(game.rival_signal())
     _ = game.chase(Comet.all.max_by(comet => votes[Int(comet)]) else :amber)
 
-    suspects = Suspects(game.board.sightings(:rivals)).codes
+    suspects = Suspects(Evidence.for_rivals(game.board.sightings(:rivals))).codes
     for code in suspects {
       if suspects.size <= 3 and not game.board.is_guessed(:rivals) { _ = game.guess(code) }
     }

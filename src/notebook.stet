@@ -2,7 +2,7 @@
 // guesses, so they can't leak a code.
 import ./codes { Code, Comet, Reading }
 import ./flickers { Signal, all_winks, show, wink_size }
-import ./sleuth { Sighting, Suspects }
+import ./sleuth { Evidence, Sighting, Suspects }
 
 // These keep a line within 80 columns.
 const signals_per_row = 5
@@ -29,13 +29,8 @@ pub fn signals(sightings: [Sighting]) -> List<Text> {
   })
 }
 
-pub fn suspects(
-  sightings: [Sighting],
-  on_its_way: Signal?,
-  crossed_off: [Code],
-  right_guess: Code?,
-) -> List<Text> {
-  found = Suspects(sightings, on_its_way, crossed_off, right_guess)
+pub fn suspects(evidence: Evidence) -> List<Text> {
+  found = Suspects(evidence)
   if found.codes.size <= few_codes {
     heading = if found.codes.size == 1 { "one code fits" } else { "{found.codes.size} codes fit" }
     return ["Only {heading} (Amber, Beryl, Coral):"] + code_rows(found.codes)
@@ -65,25 +60,22 @@ pub fn wrong_guesses(crossed_off: [Code]) -> List<Text> {
 }
 
 // Shows how a supposed code would have read each signal, and how it reads one that's on its way.
-pub fn trial(
-  code: Code,
-  sightings: [Sighting],
-  on_its_way: Signal?,
-  crossed_off: [Code],
-  right_guess: Code?,
-) -> List<Text> {
+pub fn trial(code: Code, evidence: Evidence) -> List<Text> {
   var lines = List<Text>()
-  for sighting in sightings {
+  for sighting in evidence.sightings {
     agrees = code.comet_for(sighting.signal) == sighting.claimed
     verdict = if agrees { "as they claimed" } else { "but they claimed {sighting.claimed.title}" }
     lines.push("  {describe(code, sighting.signal)}, {verdict}")
   }
 
-  if on_its_way is some(signal) { lines.push("  {describe(code, signal)} (the new signal)") }
-  if crossed_off.has(code) { lines.push(guessed_before) }
+  if evidence.on_its_way is some(signal) {
+    lines.push("  {describe(code, signal)} (the new signal)")
+  }
+
+  if evidence.crossed_off.has(code) { lines.push(guessed_before) }
 
   lines.push(
-    if sleuth.fits(code, sightings, on_its_way, crossed_off, right_guess) {
+    if sleuth.fits(code, evidence) {
       "That code fits every claim so far."
     } else {
       "That can't be their code."

@@ -4,6 +4,11 @@ import ./samples { code_of, signal_of }
 
 fn seen(word: Str, claimed: Comet) -> Sighting { Sighting { signal: signal_of(word), claimed } }
 
+// The evidence of a player who hasn't guessed at the code.
+fn unguessed(sightings: [Sighting], on_its_way: Signal? = none) -> Evidence {
+  Evidence { sightings, on_its_way, crossed_off: [], right_guess: none }
+}
+
 test "signals are grouped by comet, and a long row wraps" {
   sightings = [seen("*.........", :coral)] + List.filled(6, seen("..**.*...*", :amber))
   expect signals(sightings) == [
@@ -15,27 +20,28 @@ test "signals are grouped by comet, and a long row wraps" {
 }
 
 test "the suspects are listed by comet" {
-  expect suspects([seen("*.........", :amber), seen("**********", :beryl)], none, [], none) == [
+  sightings = [seen("*.........", :amber), seen("**********", :beryl)]
+  expect suspects(unguessed(sightings)) == [
     "27 codes fit. Possible winks, likeliest first:",
     "  Amber  *...  ....",
     "  Beryl  ****",
     "  Coral  ...*  ..*.  ..**  .*..  .*.*  .**.  .***  *..*  *.*.  *.**",
     "         **..  **.*  ***.  ....",
   ]
-  expect suspects([], none, [], none)[1] == "  Amber  any"
+  expect suspects(unguessed([]))[1] == "  Amber  any"
 }
 
 test "the last few codes are listed whole" {
   sightings = [seen("..........", :amber), seen("**********", :beryl), seen("*.........", :coral)]
-  expect suspects(sightings, none, [], none)
+  expect suspects(unguessed(sightings))
     == ["Only one code fits (Amber, Beryl, Coral):", "  ....  ****  *..."]
 }
 
 test "a signal on its way rules out winks, and changes which are likeliest" {
   sightings = [seen("*.........", :amber), seen("**********", :beryl)]
-  expect suspects(sightings, signal_of(".........."), [], none)[..2]
+  expect suspects(unguessed(sightings, signal_of("..........")))[..2]
     == ["14 codes fit. Possible winks, likeliest first:", "  Amber  ....  *..."]
-  expect suspects(sightings, signal_of("..**..**.."), [], none)[3]
+  expect suspects(unguessed(sightings, signal_of("..**..**..")))[3]
     == "  Coral  ..**  .**.  *..*  **.."
 }
 
@@ -66,21 +72,21 @@ test "no code that fits is left off the page, as the signals pile up" (code: Cod
     claimed = Comet.all[round % 3]
     sightings.push(Sighting { signal: decoys.bury(code, claimed, edit dice), claimed })
 
-    page = suspects(sightings, none, [], none)
+    page = suspects(unguessed(sightings))
     expect is_offered(code, page)
-    expect Suspects(sightings).codes.all(suspect => is_offered(suspect, page))
+    expect Suspects(unguessed(sightings)).codes.all(suspect => is_offered(suspect, page))
   }
 }
 
 test "a trial shows where a supposed code goes wrong" {
   sightings = [seen("..**.*...*", :amber), seen("*..*......", :coral), seen("..........", :beryl)]
   code = code_of("**.*", "*..*", ".*.*")
-  expect trial(code, sightings, signal_of(".......*.*"), [], none) == [
+  expect trial(code, unguessed(sightings, signal_of(".......*.*"))) == [
     "  ..[**.*]...*  means Amber, as they claimed",
     "  [*..*]......  means Beryl, but they claimed Coral",
     "   ..........   has no wink, but they claimed Beryl",
     "  ......[.*.*]  means Coral (the new signal)",
     "That can't be their code.",
   ]
-  expect trial(code, sightings[..1], none, [], none).last() == "That code fits every claim so far."
+  expect trial(code, unguessed(sightings[..1])).last() == "That code fits every claim so far."
 }

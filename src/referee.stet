@@ -3,7 +3,7 @@
 import ./codes { Code, Comet, Reading }
 import ./flickers { Signal }
 import ./sky { Worth }
-import ./sleuth { Sighting }
+import ./sleuth { Evidence, Sighting }
 
 pub const change_cost = 5
 pub const guess_prize = 6
@@ -191,14 +191,24 @@ pub fn Match.sightings(self, side: Side) -> [Sighting] { @team(side).era.sightin
 // The codes that the player has wrongly guessed for a team since it took up its code.
 pub fn Match.crossed_off(self, side: Side) -> [Code] { @team(side).era.crossed_off }
 
-// The team's present code, if the player has guessed it.
-pub fn Match.right_guess(self, side: Side) -> Code? {
-  if side == :rivals and @is_guessed(side) { @code(side) } else { none }
-}
-
 // The team's signal, if it has one on its way.
 pub fn Match.signal_from(self, side: Side) -> Signal? {
   if @phase is :chasing(sender, signal) and sender == side { signal } else { none }
+}
+
+// All that the player knows about a team's present code.
+pub fn Match.evidence_for_player(self, side: Side) -> Evidence {
+  Evidence { ..@team(side).era.evidence_for_player(side), on_its_way: @signal_from(side) }
+}
+
+// The same for any code that a team has had, while no signal in that code is on its way.
+pub fn Era.evidence_for_player(self, owner: Side) -> Evidence {
+  Evidence {
+    sightings: @sightings,
+    on_its_way: none,
+    crossed_off: @crossed_off,
+    right_guess: if owner == :rivals and @guessed is not none { @code } else { none },
+  }
 }
 
 // For all that anyone has seen, the team could have this code: it explains every claim since the

@@ -1,8 +1,7 @@
 // What's revealed when a match ends: the scores, every code, and when each was guessed.
-import ./flickers { Signal }
 import ./notebook
 import ./referee { Era, Match, Side }
-import ./sleuth { Suspects }
+import ./sleuth { Evidence, Suspects }
 
 pub fn scores(board: Match) -> Text { "You {board.score(:player)}, Rivals {board.score(:rivals)}" }
 
@@ -44,25 +43,28 @@ fn codes_of(board: Match, side: Side) -> List<Text> {
   // Below the heading is a row for each code that the team has had, the oldest first.
   spec past = board.team(side).past_eras
   claim result.size == past.size + 3
-  claim every at, era in past { result[at + 2] == era_row(era, none) }
-  claim result.last() == era_row(board.team(side).era, board.signal_from(side))
+  claim every at, era in past {
+    result[at + 2] == era_row(era, era.evidence_for_player(side))
+  }
+
+  claim result.last() == era_row(board.team(side).era, board.evidence_for_player(side))
 
   team = board.team(side)
   owner = if side == :player { "Your code" } else { "The rivals' code" }
   ["", row(owner, "Amber Beryl Coral")]
-    + team.past_eras.map(era => era_row(era, none))
-    + [era_row(team.era, board.signal_from(side))]
+    + team.past_eras.map(era => era_row(era, era.evidence_for_player(side)))
+    + [era_row(team.era, board.evidence_for_player(side))]
 }
 
-fn era_row(era: Era, on_its_way: Signal?) -> Text {
-  claim result.ends_with("{notebook.show_code(era.code)}   {fate(era, on_its_way)}")
+fn era_row(era: Era, evidence: Evidence) -> Text {
+  claim result.ends_with("{notebook.show_code(era.code)}   {fate(era, evidence)}")
 
-  row("  from round {era.first_round}", "{notebook.show_code(era.code)}   {fate(era, on_its_way)}")
+  row("  from round {era.first_round}", "{notebook.show_code(era.code)}   {fate(era, evidence)}")
 }
 
 fn row(label: Str, rest: Str) -> Text { "{label.pad_end(17)} {rest}" }
 
-fn fate(era: Era, on_its_way: Signal?) -> Text {
+fn fate(era: Era, evidence: Evidence) -> Text {
   claim if era.guessed is some(guessed) {
     result.starts_with("guessed in round {guessed.round}, after ")
   } else {
@@ -73,7 +75,7 @@ fn fate(era: Era, on_its_way: Signal?) -> Text {
     return "guessed in round {guessed.round}, after {guessed.signals_seen.with_noun("signal", "signals")}"
   }
 
-  match Suspects(era.sightings, on_its_way, era.crossed_off).codes.size {
+  match Suspects(evidence).codes.size {
     1 => "never guessed, though only it fit"
     count => "never guessed ({count.with_commas()} codes still fit)"
   }

@@ -5,7 +5,7 @@ import ./codes { Code, Comet }
 import ./decoys
 import ./flickers { Signal }
 import ./sky { Worth }
-import ./sleuth { Sighting, Suspects }
+import ./sleuth { Evidence, Sighting, Suspects }
 
 // whims: the percentage of new signals whose chase ignores the evidence, until it's overwhelming.
 // focus: how strongly the other chases favor the likeliest comet.
@@ -33,7 +33,7 @@ pub fn chase(level: Level, sightings: [Sighting], signal: Signal, edit dice: Rng
 
 // There's some chance in this, so that the player can't steer them.
 fn hunch(level: Level, sightings: [Sighting], signal: Signal, edit dice: Rng) -> Comet {
-  suspects = Suspects(sightings)
+  suspects = Suspects(Evidence.for_rivals(sightings))
   is_nearly_sure = suspects.codes.size <= 2
   if not is_nearly_sure and dice.below(100) < level.whims {
     return Comet.all[dice.below(Comet.all.size)]
@@ -47,9 +47,10 @@ fn hunch(level: Level, sightings: [Sighting], signal: Signal, edit dice: Rng) ->
 // last two on alternate turns, which needs no memory of a verdict and never repeats a wrong guess.
 pub fn guess(sightings: [Sighting]) -> Code? {
   claim if result is some(named) { sleuth.explains(named, sightings) }
-  claim (result is not none) == (1 <= Suspects(sightings).codes.size <= few_enough_to_guess)
+  claim (result is not none)
+    == (1 <= Suspects(Evidence.for_rivals(sightings)).codes.size <= few_enough_to_guess)
 
-  match Suspects(sightings).codes {
+  match Suspects(Evidence.for_rivals(sightings)).codes {
     [only] => only
     [one, other] => if sightings.size % 2 == 0 { one } else { other }
     else => none
@@ -64,7 +65,7 @@ pub fn compose(
   worths: [Worth; 3],
   edit dice: Rng,
 ) -> Signal {
-  suspects = Suspects(own_sightings)
+  suspects = Suspects(Evidence.for_rivals(own_sightings))
   var drafts = List<(Signal, F64)>()
   for comet in Comet.all {
     for _ in 0..level.drafts {

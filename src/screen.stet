@@ -6,7 +6,7 @@ import ./game { Event }
 import ./notebook
 import ./referee { Match, Race, Refusal, change_cost, guess_penalty, guess_prize }
 import ./report
-import ./sleuth { Suspects }
+import ./sleuth { Evidence, Suspects }
 
 pub const welcome = """
   *  .  A WINK BETWEEN PLANETS  .  *
@@ -103,7 +103,8 @@ fn exposure(board: Match) -> Text {
   if board.is_guessed(:player) { return "The rivals have guessed your code!" }
   if board.sightings(:player).is_empty() { return "Your code is fresh." }
 
-  "{Suspects(board.sightings(:player)).codes.size.with_commas()} codes fit your signals."
+  suspects = Suspects(Evidence.for_rivals(board.sightings(:player)))
+  "{suspects.codes.size.with_commas()} codes fit your signals."
 }
 
 fn chase_prompt(board: Match, signal: Signal) -> List<Text> {

@@ -16,7 +16,7 @@ import ./referee { Match, Refusal, Side }
 import ./report
 import ./rivals
 import ./screen
-import ./sleuth { Suspects }
+import ./sleuth { Evidence, Suspects }
 
 // There's no game until the player has agreed a code.
 pub type Session {
@@ -121,22 +121,14 @@ fn code_for(choice: CodeChoice) -> Code? {
 fn consult(board: Match, command: Command) -> List<Text>? {
   match command {
     :study(side) => study(board, side)
-    :try_out(winks) => notebook.trial(
-      Code(winks),
-      board.sightings(:rivals),
-      board.signal_from(:rivals),
-      board.crossed_off(:rivals),
-      board.right_guess(:rivals),
-    )
+    :try_out(winks) => notebook.trial(Code(winks), board.evidence_for_player(:rivals))
     :agree(_) => ["Put guess, try or change in front of a code."]
     else => none
   }
 }
 
 fn study(board: Match, side: Side) -> List<Text> {
-  sightings = board.sightings(side)
-  on_its_way = board.signal_from(side)
-  crossed_off = board.crossed_off(side)
+  evidence = board.evidence_for_player(side)
   heading = if side == :player {
     "Your signals, as the rivals see them:"
   } else {
@@ -144,10 +136,12 @@ fn study(board: Match, side: Side) -> List<Text> {
   }
 
   var lines = [heading]
-    + notebook.signals(sightings)
-    + notebook.suspects(sightings, on_its_way, crossed_off, board.right_guess(side))
-    + notebook.wrong_guesses(crossed_off)
-  if on_its_way is some(signal) { lines.push("Their sun flickers  {flickers.show(signal)}") }
+    + notebook.signals(evidence.sightings)
+    + notebook.suspects(evidence)
+    + notebook.wrong_guesses(evidence.crossed_off)
+  if evidence.on_its_way is some(signal) {
+    lines.push("Their sun flickers  {flickers.show(signal)}")
+  }
 
   lines
 }

@@ -6,6 +6,20 @@ import ./flickers { Place, Signal, Wink, all_winks }
 // What anyone could see of one turn: the flickers, and the comet that the partner then claimed.
 pub data Sighting { signal: Signal, claimed: Comet }
 
+// What one side knows about a code, since its team took it up. The player's comes from
+// `Match.evidence_for_player`, and the rivals' from `Evidence.for_rivals`.
+pub data Evidence {
+  sightings: [Sighting],  // These are public.
+  on_its_way: Signal?,    // So is a signal that's been shown, and not yet claimed.
+  crossed_off: [Code],    // The player's wrong guesses, in order, which the rivals never go by.
+  right_guess: Code?,     // The player's too, and never the rivals'.
+}
+
+// The rivals go by the claims alone, whether the code is the player's or their own.
+pub fn Evidence.for_rivals(sightings: [Sighting]) -> Evidence {
+  Evidence { sightings, on_its_way: none, crossed_off: [], right_guess: none }
+}
+
 pub fn explains(code: Code, sightings: [Sighting]) -> Bool {
   claim result == every sighting in sightings {
     any place: Place {
@@ -17,41 +31,25 @@ pub fn explains(code: Code, sightings: [Sighting]) -> Bool {
 }
 
 // Nobody can send a signal without a wink, so one rules out codes even before it's claimed.
-pub fn fits(
-  code: Code,
-  sightings: [Sighting],
-  on_its_way: Signal?,
-  crossed_off: [Code],
-  right_guess: Code?,
-) -> Bool {
-  if right_guess is some(known) and code != known { return false }
-  if not explains(code, sightings) or crossed_off.has(code) { return false }
+pub fn fits(code: Code, evidence: Evidence) -> Bool {
+  if evidence.right_guess is some(known) and code != known { return false }
+  if not explains(code, evidence.sightings) or evidence.crossed_off.has(code) { return false }
 
-  signal = on_its_way else return true
+  signal = evidence.on_its_way else return true
   code.read(signal) is not none
 }
 
-// The codes that could have led to some sightings, and to any signal that's on its way, apart from
-// those that are crossed off. A right guess rules out all the others.
+// The codes that fit some evidence.
 pub type Suspects { pub readonly codes: List<Code> }
   // No code is listed twice, so counting the list counts the codes.
   claim has_no_repeats(@codes)
 
 pub spec fn has_no_repeats(list: [Code]) -> Bool { list.all_distinct(code => code) }
 
-pub fn Suspects.new(
-  sightings: [Sighting],
-  on_its_way: Signal? = none,
-  crossed_off: [Code] = [],
-  right_guess: Code? = none,
-) -> Suspects {
-  claim every code: Code {
-    result.codes.has(code) == fits(code, sightings, on_its_way, crossed_off, right_guess)
-  }
+pub fn Suspects.new(evidence: Evidence) -> Suspects {
+  claim every code: Code { result.codes.has(code) == fits(code, evidence) }
 
-  Suspects {
-    codes: all_codes().filter(code => fits(code, sightings, on_its_way, crossed_off, right_guess)),
-  }
+  Suspects { codes: all_codes().filter(code => fits(code, evidence)) }
 }
 
 fn all_codes() -> List<Code> {

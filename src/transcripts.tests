@@ -6,7 +6,7 @@ import ./notebook
 import ./referee { Match }
 import ./rivals { Level }
 import ./session { Session }
-import ./sleuth { Suspects }
+import ./sleuth { Evidence, Suspects }
 
 type Extra =
   | nothing
@@ -313,7 +313,7 @@ fn audit(code: CodeTale, row: Str) {
 
 // What a player would suspect who follows the rivals' claims, but forgets their own wrong guesses.
 fn likely_code(board: Match) -> Text {
-  notebook.show_code(Suspects(board.sightings(:rivals)).codes[0])
+  notebook.show_code(Suspects(Evidence.for_rivals(board.sightings(:rivals))).codes[0])
 }
 
 fn line_for(extra: Extra, talk: Session) -> Text {

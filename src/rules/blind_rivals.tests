@@ -1,5 +1,5 @@
 import ../samples { code_of }
-import ../sleuth { Suspects }
+import ../sleuth { Evidence, Suspects }
 
 fn rivals_chased(events: [Event]) -> Comet {
   :raced(:player, race) = events[0] else panic("the race comes first")
@@ -50,7 +50,8 @@ fn Game.try_change(edit self, change: Change) {
 
 // Another code that would have led to the same claims, if there's one.
 fn twin_of(era: referee.Era, edit dice: Rng) -> Code {
-  dice.choice(Suspects(era.sightings).codes.filter(code => code != era.code)) else era.code
+  dice.choice(Suspects(Evidence.for_rivals(era.sightings)).codes.filter(code => code != era.code))
+    else era.code
 }
 
 // One player names comets and changes codes. Then a second types the very same flickers, by other

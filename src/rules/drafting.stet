@@ -106,8 +106,8 @@ pub fn forecast_comes_true(edit played: Game, signal: Signal) -> ProofOnly<Bool>
   events = played.send(signal) catch _ { return proof_only(false) }
 
   // These are the codes that `study mine` works from.
-  left = Suspects(played.board.sightings(:player), played.board.signal_from(:player))
-  proof voters_are_left(Suspects(earlier), left, signal, told.reading.comet)
+  left = Suspects(played.board.evidence_for_player(:player))
+  proof voters_are_left(Suspects(Evidence.for_rivals(earlier)), left, signal, told.reading.comet)
   prove events[0] is :raced(:player, race) and race.reading == told.reading
   proof_only(
     events[0] is :raced(:player, race)

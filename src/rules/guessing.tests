@@ -60,7 +60,7 @@ test "wrong guesses change nothing else in a match but the player's score" (
     // These would show in the player's own counts, or in the rivals' choice of signal.
     board = plain.board()
     for side in Side.all {
-      for code in Suspects(board.sightings(side)).codes.first_items(3) {
+      for code in Suspects(Evidence.for_rivals(board.sightings(side))).codes.first_items(3) {
         if code != board.code(:rivals) { _ = guesser.say("guess {notebook.show_code(code)}") }
       }
     }
