@@ -2,6 +2,7 @@
 // guesses, so they can't leak a code.
 import ./codes { Code, Comet, Reading }
 import ./flickers { Signal, all_winks, show, wink_size }
+import ./referee { Side }
 import ./sleuth { Evidence, Sighting, Suspects }
 
 // These keep a line within 80 columns.
@@ -21,15 +22,37 @@ pub fn show_reading(signal: Signal, reading: Reading) -> Text {
   "{show(signal[..reading.place])}[{show(signal[reading.place..end])}]{show(signal[end..])}"
 }
 
+// The page for `study`, about one team's code.
+pub fn study(side: Side, evidence: Evidence) -> List<Text> {
+  var lines = past_signals(side, evidence.sightings)
+    + suspects(evidence)
+    + wrong_guesses(evidence.crossed_off)
+  if evidence.on_its_way is some(signal) { lines.push(new_signal(signal)) }
+
+  lines
+}
+
+pub fn past_signals(side: Side, sightings: [Sighting]) -> List<Text> {
+  heading = match side {
+    :player => "Your signals, as the rivals see them:"
+    :rivals => "The rivals' past signals:"
+  }
+
+  [heading] + signals(sightings)
+}
+
+// Only the rivals' signal can be on its way while the player has the turn.
+pub fn new_signal(signal: Signal) -> Text { "Their sun flickers  {show(signal)}" }
+
 // Lists signals by the comet that each led to.
-pub fn signals(sightings: [Sighting]) -> List<Text> {
+fn signals(sightings: [Sighting]) -> List<Text> {
   Comet.all.flat_map(comet => {
     own = sightings.filter(sighting => sighting.claimed == comet)
     rows(comet, own.map(sighting => show(sighting.signal)), signals_per_row)
   })
 }
 
-pub fn suspects(evidence: Evidence) -> List<Text> {
+fn suspects(evidence: Evidence) -> List<Text> {
   found = Suspects(evidence)
   if found.codes.size <= few_codes {
     heading = if found.codes.size == 1 { "one code fits" } else { "{found.codes.size} codes fit" }
@@ -53,7 +76,7 @@ pub fn suspects(evidence: Evidence) -> List<Text> {
   lines
 }
 
-pub fn wrong_guesses(crossed_off: [Code]) -> List<Text> {
+fn wrong_guesses(crossed_off: [Code]) -> List<Text> {
   if crossed_off.is_empty() { return [] }
 
   ["Crossed off by your wrong guesses:"] + code_rows(crossed_off)

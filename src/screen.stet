@@ -1,8 +1,8 @@
 // What the player is told during a match.
-import ./codes { Comet }
+import ./codes { Ambiguous, Comet }
 import ./drafts { DraftRefusal, max_drafts }
 import ./flickers { Signal, show }
-import ./game { Event }
+import ./game { Event, Settings }
 import ./notebook
 import ./referee { Match, Race, Refusal, change_cost, guess_penalty, guess_prize }
 import ./report
@@ -29,6 +29,9 @@ pub const code_request = """
   """
 
 pub const not_over = "The match isn't over yet. Type quit to end it now."
+pub const no_match = "The comets pass unclaimed."
+pub const stray_code = "Put guess, try or change in front of a code."
+pub const no_room_for_decoys = "Those decoys don't fit in a signal that means that comet."
 
 pub const help = """
   On your turn
@@ -115,10 +118,10 @@ fn chase_prompt(board: Match, signal: Signal) -> List<Text> {
       "You know their code (Amber, Beryl, Coral):  {notebook.show_code(board.code(:rivals))}"
     )
   } else if not sightings.is_empty() {
-    lines = ["The rivals' past signals:"] + notebook.signals(sightings)
+    lines = notebook.past_signals(:rivals, sightings)
   }
 
-  lines + ["Their sun flickers  {show(signal)}", "Which comet will you race them to? (or study)"]
+  lines + [notebook.new_signal(signal), "Which comet will you race them to? (or study)"]
 }
 
 pub fn news(events: [Event]) -> List<Text> { events.flat_map(event => tell(event)) }
@@ -190,6 +193,15 @@ pub fn draft(board: Match, number: Int, signal: Signal) -> List<Text> {
   }
 
   lines
+}
+
+pub fn replay_hint(settings: Settings) -> Text {
+  Settings { seed, rounds, level } = settings
+  "The same sky again: --seed {seed} --rounds {rounds} --rivals {level.name}"
+}
+
+pub fn ambiguity(clash: Ambiguous) -> Text {
+  "That code is ambiguous: {clash.first.title} and {clash.second.title} have the same wink."
 }
 
 pub table draft_refusal(reason: DraftRefusal) -> Text {

@@ -50,10 +50,8 @@ pub fn Session.respond(edit self, line: Str) -> List<Text> uses nothing {
   @obey(commands.parse(line)) catch e {
     match e {
       Typo(typo) => [typo.advice]
-      Ambiguous(clash) => [
-        "That code is ambiguous: {clash.first.title} and {clash.second.title} have the same wink.",
-      ]
-      NoRoomForDecoys(_) => ["Those decoys don't fit in a signal that means that comet."]
+      Ambiguous(clash) => [screen.ambiguity(clash)]
+      NoRoomForDecoys(_) => [screen.no_room_for_decoys]
       Refusal(reason) => [screen.refusal(reason)]
       DraftRefusal(reason) => [screen.draft_refusal(reason)]
     }
@@ -69,10 +67,8 @@ pub fn Session.close(edit self) -> List<Text> {
   }
 
   @is_over = true
-  game = @game else return ["The comets pass unclaimed."]
-  Settings { seed, rounds, level } = @settings
-  report.closing(game.board)
-    + ["", "The same sky again: --seed {seed} --rounds {rounds} --rivals {level.name}"]
+  game = @game else return [screen.no_match]
+  report.closing(game.board) + ["", screen.replay_hint(@settings)]
 }
 
 fn Session.prompt(self) -> List<Text> {
@@ -120,30 +116,11 @@ fn code_for(choice: CodeChoice) -> Code? {
 // Answers a command that makes no move.
 fn consult(board: Match, command: Command) -> List<Text>? {
   match command {
-    :study(side) => study(board, side)
+    :study(side) => notebook.study(side, board.evidence_for_player(side))
     :try_out(winks) => notebook.trial(Code(winks), board.evidence_for_player(:rivals))
-    :agree(_) => ["Put guess, try or change in front of a code."]
+    :agree(_) => [screen.stray_code]
     else => none
   }
-}
-
-fn study(board: Match, side: Side) -> List<Text> {
-  evidence = board.evidence_for_player(side)
-  heading = if side == :player {
-    "Your signals, as the rivals see them:"
-  } else {
-    "The rivals' past signals:"
-  }
-
-  var lines = [heading]
-    + notebook.signals(evidence.sightings)
-    + notebook.suspects(evidence)
-    + notebook.wrong_guesses(evidence.crossed_off)
-  if evidence.on_its_way is some(signal) {
-    lines.push("Their sun flickers  {flickers.show(signal)}")
-  }
-
-  lines
 }
 
 // Answers a command that makes a draft or lists them.

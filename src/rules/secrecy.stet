@@ -64,7 +64,7 @@ pub proof fn news_hides_wink(race: referee.Race, place: flickers.Place) {
 proof fn study_hides_code(one: Match, other: Match, side: Side) {
   require same_for_player(one, other)
 
-  claim study(one, side) == study(other, side)
+  claim consult(one, :study(side)) == consult(other, :study(side))
 }
 
 pub fn answer_hides_code(edit one: Session, edit other: Session, line: Str) -> Bool fails nothing {

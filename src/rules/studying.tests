@@ -2,8 +2,11 @@ import ../samples { code_of }
 
 test "study and try both show the signal that's on its way" {
   board = mid_match(code_of("****", "*.*.", "...."))
-  expect study(board, :rivals).last() == "Their sun flickers  *.*.*.*.*."
-  expect not study(board, :player).join("\n").contains("*.*.*.*.*.")
+  expect notebook.study(:rivals, board.evidence_for_player(:rivals)).last()
+    == "Their sun flickers  *.*.*.*.*."
+  expect not notebook.study(:player, board.evidence_for_player(:player))
+    .join("\n")
+    .contains("*.*.*.*.*.")
   expect consult(board, commands.parse("try **** .*.* ....")) == [
     "  *[....]*****  means Coral, as they claimed",
     "  *[.*.*].*.*.  means Beryl (the new signal)",
