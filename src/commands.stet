@@ -7,18 +7,24 @@ pub type CodeChoice = random | typed([Wink; 3])
 
 pub type SignalChoice = typed(Signal) | buried(comet: Comet, decoys: List<List<Flicker>>)
 
-pub type Command =
-  | agree(CodeChoice)
+// These change the match.
+pub type Move =
   | pick(Comet)  // A comet's name alone, which sends or chases it as the turn requires.
   | send(SignalChoice)
-  | draft(SignalChoice)
-  | list_drafts
-  | send_draft(number: Int)
   | chase(Comet)
   | change(CodeChoice)
   | guess([Wink; 3])
-  | try_out([Wink; 3])
-  | study(Side)
+
+// The notebook answers these.
+pub type Question = study(Side) | try_out([Wink; 3])
+
+pub type Command =
+  | agree(CodeChoice)
+  | move(Move)
+  | ask(Question)
+  | draft(SignalChoice)
+  | list_drafts
+  | send_draft(number: Int)
   | look
   | help
   | done  // Asks for the result, once the races are over.
@@ -60,13 +66,13 @@ fn parse_words(words: [Str]) -> Command {
   spec sending = if words.first() == "send" { words[1..] } else { words }
   claim if succeeds {
     match result {
-      :send(choice) => spell_signal(sending, choice)
+      :move(:send(choice)) => spell_signal(sending, choice)
       :draft(choice) => words[0] == "draft" and spell_signal(words[1..], choice)
       :agree(:typed(winks)) => spell_code(words, winks)
-      :change(:typed(winks)) => words[0] == "change" and spell_code(words[1..], winks)
-      :change(:random) => words == ["change", "random"]
-      :guess(winks) => words[0] == "guess" and spell_code(words[1..], winks)
-      :try_out(winks) => words[0] == "try" and spell_code(words[1..], winks)
+      :move(:change(:typed(winks))) => words[0] == "change" and spell_code(words[1..], winks)
+      :move(:change(:random)) => words == ["change", "random"]
+      :move(:guess(winks)) => words[0] == "guess" and spell_code(words[1..], winks)
+      :ask(:try_out(winks)) => words[0] == "try" and spell_code(words[1..], winks)
       else => true
     }
   }
@@ -79,18 +85,18 @@ fn parse_words(words: [Str]) -> Command {
     ["help" | "?" | "rules"] => :help
     ["done"] => :done
     ["quit" | "exit"] => :quit
-    ["study"] => :study(:rivals)
-    ["study", "mine"] => :study(:player)
+    ["study"] => :ask(:study(:rivals))
+    ["study", "mine"] => :ask(:study(:player))
     ["random"] => :agree(:random)
     ["change"] => fail Typo.bad_change
-    ["change", "random"] => :change(:random)
-    ["change", ..] => :change(:typed(parse_winks(words[1..])))
-    ["guess", ..] => :guess(parse_winks(words[1..]))
-    ["try", ..] => :try_out(parse_winks(words[1..]))
-    ["chase", name] => :chase(comet_named(name) else fail Typo.bad_comet)
+    ["change", "random"] => :move(:change(:random))
+    ["change", ..] => :move(:change(:typed(parse_winks(words[1..]))))
+    ["guess", ..] => :move(:guess(parse_winks(words[1..])))
+    ["try", ..] => :ask(:try_out(parse_winks(words[1..])))
+    ["chase", name] => :move(:chase(comet_named(name) else fail Typo.bad_comet))
     ["chase", ..] => fail Typo.bad_comet
     ["send", digit] if digit.size == 1 and digit[0].is_digit() => :send_draft(digit[0] - '0')
-    ["send", ..] => :send(parse_signal(words[1..]))
+    ["send", ..] => :move(:send(parse_signal(words[1..])))
     ["draft" | "drafts"] => :list_drafts
     ["draft", ..] => :draft(parse_signal(words[1..]))
     [first, ..] => parse_shorthand(first, words)
@@ -100,11 +106,11 @@ fn parse_words(words: [Str]) -> Command {
 // A comet, a signal or a first code can be typed with no command in front.
 fn parse_shorthand(first: Str, words: [Str]) -> Command {
   if comet_named(first) is some(comet) {
-    return if words.size == 1 { :pick(comet) } else { :send(parse_signal(words)) }
+    return if words.size == 1 { :move(:pick(comet)) } else { :move(:send(parse_signal(words))) }
   }
 
   run = flickers.parse(first) else fail Typo.unknown
-  if words.size == 1 and run.size > wink_size { return :send(parse_signal(words)) }
+  if words.size == 1 and run.size > wink_size { return :move(:send(parse_signal(words))) }
   :agree(:typed(parse_winks(words)))
 }
 

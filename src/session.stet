@@ -6,7 +6,7 @@ part rules/agreeing, rules/asking, rules/changing, rules/drafting, rules/ending,
 part rules/racing, rules/scoring, rules/secrecy, rules/studying
 
 import ./codes { Ambiguous, Code, Comet }
-import ./commands { CodeChoice, Command, Typo }
+import ./commands { CodeChoice, Command, Move, Question, SignalChoice, Typo }
 import ./decoys { NoRoomForDecoys }
 import ./drafts { DraftRefusal, Drafts }
 import ./flickers { Signal, Wink }
@@ -37,6 +37,9 @@ pub type Session {
       and current.board.code(:player).read(signal) is not none
   }
 
+// The command needs a game, and there's none yet.
+type NoCodeYet {}
+
 pub fn Session.new(settings: Settings) -> Session {
   claim result.game is none and not result.is_over
 
@@ -50,6 +53,7 @@ pub fn Session.respond(edit self, line: Str) -> List<Text> uses nothing {
   @obey(commands.parse(line)) catch e {
     match e {
       Typo(typo) => [typo.advice]
+      NoCodeYet(_) => [screen.code_request]
       Ambiguous(clash) => [screen.ambiguity(clash)]
       NoRoomForDecoys(_) => [screen.no_room_for_decoys]
       Refusal(reason) => [screen.refusal(reason)]
@@ -75,20 +79,41 @@ fn Session.prompt(self) -> List<Text> {
   if @game is some(game) { screen.prompt(game.board) } else { [screen.code_request] }
 }
 
+fn Session.board(self) -> read Match {
+  game = @game else fail NoCodeYet {}
+  game.board
+}
+
 fn Session.obey(edit self, command: Command) -> List<Text> {
   match command {
-    :help => return [screen.help]
-    :look => return @prompt()
-    :done if @game?.board.phase != :finished => return [screen.not_over]
-    :done | :quit => return @close()
-    else => {}
+    :agree(choice) => @agree(choice)
+    :move(move) => @make_move(move)
+    :ask(question) => consult(@board(), question)
+    :draft(choice) => @draft(choice)
+    :list_drafts => screen.draft_list(@board(), @drafts.list(@board()))
+    :send_draft(number) => @make_move(:send(:typed(@drafts.numbered(@board(), number))))
+    :look => @prompt()
+    :help => [screen.help]
+    :done if @game?.board.phase != :finished => [screen.not_over]
+    :done | :quit => @close()
   }
+}
 
-  edit game = @game else return @start(command)
-  if consult(game.board, command) is some(answer) { return answer }
-  if draft(edit @drafts, game.board, command) is some(shown) { return shown }
+fn Session.agree(edit self, choice: CodeChoice) -> List<Text> {
+  if @game is not none { return [screen.stray_code] }
 
-  move = with_flickers(command, @drafts, game.board)
+  @game = Game(@settings, code_for(choice))
+  [""] + @prompt()
+}
+
+fn Session.draft(edit self, choice: SignalChoice) -> List<Text> {
+  game = @game else fail NoCodeYet {}
+  at = @drafts.add(game.board, choice)
+  screen.draft(game.board, at + 1, @drafts.signals[at])
+}
+
+fn Session.make_move(edit self, move: Move) -> List<Text> {
+  edit game = @game else fail NoCodeYet {}
   lines = screen.news(play(edit game, move))
 
   // Every move but a guess ends the turn or changes the code.
@@ -98,74 +123,27 @@ fn Session.obey(edit self, command: Command) -> List<Text> {
   lines + [""] + if has_nothing_left { @close() } else { @prompt() }
 }
 
-fn Session.start(edit self, command: Command) -> List<Text> {
-  proved require @game is none
-
-  :agree(choice) = command else return @prompt()
-  @game = Game(@settings, code_for(choice))
-  [""] + @prompt()
-}
-
-fn code_for(choice: CodeChoice) -> Code? {
-  match choice {
-    :random => none
-    :typed(winks) => Code(winks)
-  }
-}
-
-// Answers a command that makes no move.
-fn consult(board: Match, command: Command) -> List<Text>? {
-  match command {
-    :study(side) => notebook.study(side, board.evidence_for_player(side))
-    :try_out(winks) => notebook.trial(Code(winks), board.evidence_for_player(:rivals))
-    :agree(_) => [screen.stray_code]
-    else => none
-  }
-}
-
-// Answers a command that makes a draft or lists them.
-fn draft(edit drafted: Drafts, board: Match, command: Command) -> List<Text>? {
-  claim if command is :draft(_) | :list_drafts {
-    if succeeds { result is not none }
-  } else {
-    succeeds and result is none and identical(drafted, old drafted)
-  }
-
-  match command {
-    :draft(choice) => {
-      at = drafted.add(board, choice)
-      screen.draft(board, at + 1, drafted.signals[at])
-    }
-    :list_drafts => screen.draft_list(board, drafted.list(board))
-    else => none
-  }
-}
-
-// Puts a draft's flickers in place of its number.
-fn with_flickers(command: Command, drafted: Drafts, board: Match) -> Command {
-  claim if command is not :send_draft(_) { succeeds and result == command }
-
-  :send_draft(number) = command else return command
-  :send(:typed(drafted.numbered(board, number)))
-}
-
-fn play(edit game: Game, command: Command) -> List<Event> {
-  match command {
+fn play(edit game: Game, move: Move) -> List<Event> {
+  match move {
     :pick(comet) if game.board.phase is :signaling(_) => game.send_comet(comet, [])
     :pick(comet) | :chase(comet) => [game.chase(comet)]
     :send(:buried(comet, decoys)) => game.send_comet(comet, decoys)
     :send(:typed(signal)) => game.send(signal)
     :change(choice) => [game.change_code(code_for(choice))]
     :guess(winks) => [game.guess(Code(winks))]
-    :send_draft(_) => panic("a draft is sent as its flickers")
-    :agree(_)
-      | :try_out(_)
-      | :study(_)
-      | :draft(_)
-      | :list_drafts
-      | :look
-      | :help
-      | :done
-      | :quit => panic("that isn't a move")
+  }
+}
+
+fn consult(board: Match, question: Question) -> List<Text> {
+  match question {
+    :study(side) => notebook.study(side, board.evidence_for_player(side))
+    :try_out(winks) => notebook.trial(Code(winks), board.evidence_for_player(:rivals))
+  }
+}
+
+fn code_for(choice: CodeChoice) -> Code? {
+  match choice {
+    :random => none
+    :typed(winks) => Code(winks)
   }
 }

@@ -45,8 +45,6 @@ fn after_wrong_twin() -> Session {
 
 fn Session.say(edit self, line: Str) -> Text { @respond(line).join("\n") }
 
-fn Session.board(self) -> Match { (@game else panic("no code is agreed")).board }
-
 // The closing report's row for each code, the player's first.
 fn code_rows(report: [Text]) -> List<Text> {
   report.filter(line => line.starts_with("  from round"))

@@ -20,3 +20,11 @@ pub fn first_code_is_agreed(edit talk: Session, line: Str) {
 
   _ = talk.respond(line)
 }
+
+pub fn second_code_only_gets_advice(edit talk: Session, line: Str) -> List<Text> {
+  claim if old talk.game is not none and commands.parse(line) returns :agree(_) {
+    result == [screen.stray_code]
+  }
+
+  talk.respond(line)
+}

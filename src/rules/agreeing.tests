@@ -4,7 +4,7 @@ test "an ambiguous code is refused, at the start and as a change, and costs noth
   expect talk.say("amber") == screen.code_request
   expect talk.say(usual_code).contains("Round 1 of 12")
 
-  before = talk.board()
+  before = copy talk.board()
   expect talk.say("change .... **** ****")
     == "That code is ambiguous: Beryl and Coral have the same wink."
   expect talk.board() == before

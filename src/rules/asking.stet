@@ -3,9 +3,7 @@ part of session
 
 // The line is a typo, or a command that makes no move and doesn't end the match.
 spec fn is_question(line: Str) -> Bool {
-  if commands.parse(line) returns command {
-    command is :study(_) | :try_out(_) | :agree(_) | :look | :help
-  }
+  if commands.parse(line) returns command { command is :ask(_) | :agree(_) | :look | :help }
 }
 
 pub fn questions_and_refusals_leave_no_trace(edit talk: Session, line: Str) {

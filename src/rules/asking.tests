@@ -1,6 +1,6 @@
 test "refused moves and free advice leave the match as it was" {
   var talk = played()
-  before = talk.board()
+  before = copy talk.board()
   (line, reply) = each(
     ("..........", "None of your winks"),
     ("amber .......", "Those decoys don't fit"),

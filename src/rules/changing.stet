@@ -3,7 +3,7 @@ part of session
 
 // A change is only refused after the player's last signal, or for an ambiguous code.
 spec fn is_fair_change(board: Match, command: Command) -> Bool {
-  command is :change(choice)
+  command is :move(:change(choice))
     and referee.has_signal_to_send(board, :player)
     and if choice is :typed(winks) { not codes.is_ambiguous(winks) }
 }
@@ -15,7 +15,7 @@ pub fn code_changes_only_when_paid_for(edit talk: Session, line: Str) {
     talk.game is some(now)
       and if commands.parse(line) returns command and is_fair_change(was.board, command) {
         referee.paid_for_change(was.board, now.board, :player)
-          and if command is :change(:typed(winks)) {
+          and if command is :move(:change(:typed(winks))) {
             agreed_winks(talk) == winks
           } else {
             agreed_winks(talk) != agreed_winks(old talk)
@@ -31,7 +31,7 @@ pub fn code_changes_only_when_paid_for(edit talk: Session, line: Str) {
 pub fn refused_change_is_free(edit talk: Session, line: Str) {
   claim if old talk.game is some(was)
       and commands.parse(line) returns command
-      and command is :change(_)
+      and command is :move(:change(_))
       and not is_fair_change(was.board, command) {
     identical(talk, old talk)
   }

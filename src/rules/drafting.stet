@@ -4,9 +4,9 @@
 part of session
 
 // The move that a command asks for. Sending a draft is the same move as typing its flickers.
-spec fn move_for(talk: Session, command: Command) -> Command? {
+spec fn move_for(talk: Session, command: Command) -> Move? {
   match command {
-    :pick(_) | :send(_) | :chase(_) | :change(_) | :guess(_) => command
+    :move(move) => move
     :send_draft(number) if 1 <= number <= talk.drafts.signals.size =>
       :send(:typed(talk.drafts.signals[number - 1]))
     else => none
@@ -14,7 +14,7 @@ spec fn move_for(talk: Session, command: Command) -> Command? {
 }
 
 // This is `play` in a form that a claim can call.
-fn after_move(before: Game, move: Command) -> Game {
+fn after_move(before: Game, move: Move) -> Game {
   var after = before
   _ = play(edit after, move)
   after
@@ -39,11 +39,11 @@ pub fn drafting_shows_only_drafts(edit talk: Session, command: Command) -> List<
 
 pub fn drafts_last_until_signal_or_change(edit talk: Session, command: Command) -> List<Text> {
   // A signal or a paid change clears the drafts, and a guess leaves them alone.
-  claim if succeeds and command is :pick(_) | :send(_) | :send_draft(_) | :change(_) {
+  claim if succeeds and command is :move(:pick(_) | :send(_) | :change(_)) | :send_draft(_) {
     talk.drafts.signals.is_empty()
   }
 
-  claim if command is :guess(_) { identical(talk.drafts, old talk.drafts) }
+  claim if command is :move(:guess(_)) { identical(talk.drafts, old talk.drafts) }
 
   talk.obey(command)
 }

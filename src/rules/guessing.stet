@@ -2,7 +2,7 @@
 part of session
 
 // A wrong guess joins the codes that are crossed off, and only a change of the rivals' clears them.
-spec fn keeps_wrong_guesses(before: Match, after: Match, move: Command) -> Bool {
+spec fn keeps_wrong_guesses(before: Match, after: Match, move: Move) -> Bool {
   was = before.crossed_off(:rivals)
   now = after.crossed_off(:rivals)
   if move is :guess(winks) and winks != before.code(:rivals).winks {
@@ -18,7 +18,7 @@ pub fn guess_is_judged_once(edit talk: Session, line: Str) {
   // A new guess at a code that's still secret is judged and paid, once.
   claim if old talk.game is some(was)
       and not was.board.is_guessed(:rivals)
-      and commands.parse(line) returns :guess(winks)
+      and commands.parse(line) returns :move(:guess(winks))
       and not codes.is_ambiguous(winks)
       and not was.board.crossed_off(:rivals).any(code => code.winks == winks) {
     is_right = winks == was.board.code(:rivals).winks
@@ -31,7 +31,7 @@ pub fn guess_is_judged_once(edit talk: Session, line: Str) {
 
   // No other code is guessed than the one that was typed.
   claim before Game.guess(_, code) {
-    commands.parse(line) returns :guess(winks) and code.winks == winks
+    commands.parse(line) returns :move(:guess(winks)) and code.winks == winks
   }
 
   _ = talk.respond(line)
@@ -47,7 +47,7 @@ pub fn wrong_guess_is_paid_for_once(edit talk: Session, line: Str) -> List<Text>
 
   claim if old talk.game is some(was)
       and not was.board.is_guessed(:rivals)
-      and commands.parse(line) returns :guess(winks)
+      and commands.parse(line) returns :move(:guess(winks))
       and was.board.crossed_off(:rivals).any(code => code.winks == winks) {
     identical(talk, old talk) and result == [notebook.guessed_before]
   }

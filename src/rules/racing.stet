@@ -4,7 +4,7 @@ part of session
 pub fn partner_reads_by_agreed_code(edit talk: Session, line: Str) {
   claim if old talk.game is some(was)
       and was.board.phase == :signaling(:player)
-      and commands.parse(line) returns :send(:typed(signal))
+      and commands.parse(line) returns :move(:send(:typed(signal)))
       and was.board.code(:player).comet_for(signal) is some(claimed) {
     talk.game is some(now)
       and now.board.sightings(:player)
@@ -18,7 +18,7 @@ pub fn partner_flies_to_named_comet(edit talk: Session, line: Str) {
   // Whatever the code, naming a comet on the player's turn sends the partner there.
   claim if old talk.game is some(was)
       and was.board.phase == :signaling(:player)
-      and commands.parse(line) returns :pick(comet) {
+      and commands.parse(line) returns :move(:pick(comet)) {
     talk.game is some(now)
       and now.board.sightings(:player).size == was.board.sightings(:player).size + 1
       and now.board.sightings(:player).last()?.claimed == comet
@@ -27,10 +27,10 @@ pub fn partner_flies_to_named_comet(edit talk: Session, line: Str) {
   // No other comet is signaled, and no other decoys are asked for, than those that were typed.
   claim before Game.send_comet(_, comet, runs) {
     commands.parse(line) returns command
-      and if command is :send(:buried(named, asked)) {
+      and if command is :move(:send(:buried(named, asked))) {
         named == comet and asked == runs
       } else {
-        command == :pick(comet)
+        command == :move(:pick(comet))
       }
   }
 
@@ -55,7 +55,7 @@ pub fn player_chases_named_comet(edit talk: Session, line: Str) {
   claim if old talk.game is some(was)
       and was.board.phase is :chasing(:rivals, signal)
       and commands.parse(line) returns command
-      and command is :pick(comet) | :chase(comet) {
+      and command is :move(:pick(comet)) | :move(:chase(comet)) {
     talk.game is some(now)
       and now.board.sightings(:rivals).size == was.board.sightings(:rivals).size + 1
       and (now.board.score(:player) > was.board.score(:player))
@@ -65,7 +65,7 @@ pub fn player_chases_named_comet(edit talk: Session, line: Str) {
   // No other comet is chased than the one that was typed.
   claim before Game.chase(_, comet) {
     commands.parse(line) returns command
-      and command is :pick(named) | :chase(named)
+      and command is :move(:pick(named)) | :move(:chase(named))
       and named == comet
   }
 

@@ -29,8 +29,8 @@ pub fn move_tells_only_its_news(edit talk: Session, line: Str) -> List<Text> {
     talk.is_over or result == screen.news(events) + [""] + screen.prompt(played.board)
   }
 
-  claim every play(played, command) returned events {
-    keeps_rivals_secrets(events, command, played.board)
+  claim every play(played, move) returned events {
+    keeps_rivals_secrets(events, move, played.board)
   }
 
   claim every play failed problem {
@@ -43,13 +43,13 @@ pub fn move_tells_only_its_news(edit talk: Session, line: Str) -> List<Text> {
 // Any code in a move's news was typed by the player or worked out from the player's signals, and
 // any wink is the player's own. The exception is a race for the rivals' signal, which is told
 // alone.
-spec fn keeps_rivals_secrets(events: [Event], command: Command, board: Match) -> Bool {
+spec fn keeps_rivals_secrets(events: [Event], move: Move, board: Match) -> Bool {
   every event in events {
     match event {
       :raced(:player, race) => board.code(:player).read(race.signal) == race.reading
       :raced(:rivals, _) => events.size == 1
       :changed(_) => true
-      :guessed(:player, code, _) => command == :guess(code.winks)
+      :guessed(:player, code, _) => move == :guess(code.winks)
       :guessed(:rivals, code, _) => rivals.guess(board.sightings(:player)) == code
     }
   }
@@ -85,13 +85,13 @@ pub fn answer_hides_code(edit one: Session, edit other: Session, line: Str) -> B
   other_reply = other.respond(line)
 
   // Taking each kind of question by itself keeps the search short.
-  prove if commands.parse(line) returns :study(_) { reply == other_reply }
+  prove if commands.parse(line) returns :ask(:study(_)) { reply == other_reply }
   prove if commands.parse(line) returns :agree(_) { reply == other_reply }
-  prove if commands.parse(line) returns :try_out(winks) and not codes.is_ambiguous(winks) {
+  prove if commands.parse(line) returns :ask(:try_out(winks)) and not codes.is_ambiguous(winks) {
     reply == other_reply
   }
 
-  prove if commands.parse(line) returns :try_out(winks) and codes.is_ambiguous(winks) {
+  prove if commands.parse(line) returns :ask(:try_out(winks)) and codes.is_ambiguous(winks) {
     reply == other_reply
   }
 
@@ -112,7 +112,7 @@ pub fn drafting_hides_code(
   earlier: Drafts,
   one: Match,
   other: Match,
-  choice: commands.SignalChoice,
+  choice: SignalChoice,
 ) -> ProofOnly<Bool> fails nothing {
   proved require same_for_player(one, other)
   claim result

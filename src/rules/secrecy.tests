@@ -6,7 +6,7 @@ test "the prompt, study and try are the same for two rival codes that both fit" 
   expect screen.prompt(one) == screen.prompt(other)
 
   // Trying the real code mustn't be a free guess.
-  command = commands.parse(each("study", "study mine", "try **** *.*. ....", "try *... .... ****"))
-  answer = consult(one, command) else panic("that's a question")
-  expect consult(other, command) == answer
+  line = each("study", "study mine", "try **** *.*. ....", "try *... .... ****")
+  :ask(question) = commands.parse(line) else panic("that's a question")
+  expect consult(one, question) == consult(other, question)
 }

@@ -2,12 +2,9 @@ import ../samples { code_of }
 
 test "study and try both show the signal that's on its way" {
   board = mid_match(code_of("****", "*.*.", "...."))
-  expect notebook.study(:rivals, board.evidence_for_player(:rivals)).last()
-    == "Their sun flickers  *.*.*.*.*."
-  expect not notebook.study(:player, board.evidence_for_player(:player))
-    .join("\n")
-    .contains("*.*.*.*.*.")
-  expect consult(board, commands.parse("try **** .*.* ....")) == [
+  expect consult(board, :study(:rivals)).last() == "Their sun flickers  *.*.*.*.*."
+  expect not consult(board, :study(:player)).join("\n").contains("*.*.*.*.*.")
+  expect consult(board, :try_out(code_of("****", ".*.*", "....").winks)) == [
     "  *[....]*****  means Coral, as they claimed",
     "  *[.*.*].*.*.  means Beryl (the new signal)",
     "That code fits every claim so far.",
