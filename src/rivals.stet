@@ -7,21 +7,21 @@ import ./flickers { Signal }
 import ./sky { Worth }
 import ./sleuth { Evidence, Sighting, Suspects }
 
-// whims: the percentage of new signals whose chase ignores the evidence, until it's overwhelming.
+// whims: the percentage of new signals whose chase ignores the evidence, until they can guess.
 // focus: how strongly the other chases favor the likeliest comet.
-// drafts: how many signals are tried for each comet, in search of a misleading one.
+// tries: how many signals are made for each comet, in search of a misleading one.
 // caution: how many times a comet's worth they feel its loss. (It's really 2: the player gains it.)
 // patience: how many comets they'll lose in a row before they change their code.
-pub table Level | whims: Int | focus: Int | drafts: Int | caution: Int | patience: Int {
-  dozy          | 65         | 1          | 1           | 0            | 6
-  keen          | 35         | 1          | 1           | 1            | 4
-  ruthless      | 0          | 3          | 3           | 2            | 3
+pub table Level | whims: Int | focus: Int | tries: Int | caution: Int | patience: Int {
+  dozy          | 65         | 1          | 1          | 0            | 6
+  keen          | 35         | 1          | 1          | 1            | 4
+  ruthless      | 0          | 3          | 3          | 2            | 3
 }
 
 // With fewer signals than this to come, a new code wouldn't earn back its cost.
 const signals_to_repay_change = 3
 
-// They guess at a code once no more than this many fit.
+// Once no more than this many codes fit, they guess at one, and stop following whims.
 pub const few_enough_to_guess = 2
 
 // Picks the comet to race for. A signal that they've seen before means what it did then.
@@ -34,7 +34,7 @@ pub fn chase(level: Level, sightings: [Sighting], signal: Signal, edit dice: Rng
 // There's some chance in this, so that the player can't steer them.
 fn hunch(level: Level, sightings: [Sighting], signal: Signal, edit dice: Rng) -> Comet {
   suspects = Suspects(Evidence.for_rivals(sightings))
-  is_nearly_sure = suspects.codes.size <= 2
+  is_nearly_sure = suspects.codes.size <= few_enough_to_guess
   if not is_nearly_sure and dice.below(100) < level.whims {
     return Comet.all[dice.below(Comet.all.size)]
   }
@@ -66,16 +66,16 @@ pub fn compose(
   edit dice: Rng,
 ) -> Signal {
   suspects = Suspects(Evidence.for_rivals(own_sightings))
-  var drafts = List<(Signal, F64)>()
+  var candidates = List<(Signal, F64)>()
   for comet in Comet.all {
-    for _ in 0..level.drafts {
+    for _ in 0..level.tries {
       signal = decoys.bury(code, comet, edit dice)
       risk = share(suspects.votes(signal), comet)
-      drafts.push((signal, F64(worths[Int(comet)]) * (1.0 - F64(level.caution) * risk)))
+      candidates.push((signal, F64(worths[Int(comet)]) * (1.0 - F64(level.caution) * risk)))
     }
   }
 
-  (best, _) = drafts.max_by(((_, appeal)) => appeal) else panic("every level makes a draft")
+  (best, _) = candidates.max_by(((_, appeal)) => appeal) else panic("every level has a try")
   best
 }
 
