@@ -1,6 +1,7 @@
 // Signals that the player is weighing up, and how each would look to the rivals. Nothing here can
 // edit a match.
 import random { Rng }
+import ./chance
 import ./codes { Code, Comet, Reading }
 import ./commands { SignalChoice }
 import ./decoys { NoRoomForDecoys }
@@ -19,8 +20,7 @@ pub type DraftRefusal = no_wink | too_many | no_such_draft
 pub type Drafts { pub readonly signals: List<Signal> = [], dice: Rng }
   claim @signals.size <= max_drafts and @signals.all_distinct(signal => signal)
 
-// The game has the streams from -1 up.
-pub fn Drafts.new(seed: Int) -> Drafts { Drafts { dice: random.stream(seed, -2) } }
+pub fn Drafts.new(seed: Int) -> Drafts { Drafts { dice: chance.dice(seed, :drafts) } }
 
 // Returns the draft's position, which is its old one if it's been drafted before.
 pub fn Drafts.add(edit self, board: Match, choice: SignalChoice) -> Int {

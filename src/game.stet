@@ -3,6 +3,7 @@
 part rules/blind_rivals
 
 import random { Rng }
+import ./chance
 import ./codes { Code, Comet }
 import ./decoys { NoRoomForDecoys }
 import ./flickers { Flicker, Signal }
@@ -65,8 +66,8 @@ pub fn Game.new(settings: Settings, code: Code?) -> Game {
   claim result.board.round == 1 and result.board.phase == :signaling(:player)
   claim every side: Side { result.board.score(side) == 0 }
 
-  // The sky has the streams from 1 up, and the drafts have -2.
-  var player_dice = random.stream(settings.seed, 0), rival_dice = random.stream(settings.seed, -1)
+  var player_dice = chance.dice(settings.seed, :player)
+  var rival_dice = chance.dice(settings.seed, :rivals)
   player_code = code else Code.random(edit player_dice)
   board = Match(settings.seed, settings.rounds, player_code, Code.random(edit rival_dice))
   Game { level: settings.level, board, player_dice, rival_dice }

@@ -1,5 +1,5 @@
 // What the comets are worth. Only the team that's about to signal gets to see this.
-import random
+import ./chance
 
 pub type Worth = Int where 1 <= it <= 6
 
@@ -8,7 +8,7 @@ pub type Worth = Int where 1 <= it <= 6
 pub fn worths(seed: Int, round: Int) -> [[Worth; 3]; 2] {
   claim is_permutation(result[0], result[1])
 
-  var dice = random.stream(seed, round), deck: [Worth; 6] = [1, 2, 3, 4, 5, 6]
+  var dice = chance.dice(seed, :sky(round)), deck: [Worth; 6] = [1, 2, 3, 4, 5, 6]
   dice.shuffle(edit deck)
 
   var hands = [[deck[0], deck[1], deck[2]]; 2]
