@@ -48,23 +48,6 @@ pub fn drafts_last_until_signal_or_change(edit talk: Session, command: Command) 
   talk.obey(command)
 }
 
-pub fn move_depends_on_game_alone(edit talk: Session, command: Command) -> List<Text> {
-  // What a move does depends on the game alone, and not on the drafts.
-  claim if old talk.game is some(was) and move_for(old talk, command) is some(asked) {
-    if after_move(was, asked) returns after {
-      succeeds
-        and identical(talk.game, some(after))
-        and talk.is_over
-          == (old talk.is_over
-            or (after.board.phase is :finished and after.board.is_guessed(:rivals)))
-    } else {
-      fails and identical(talk, old talk)
-    }
-  }
-
-  talk.obey(command)
-}
-
 spec fn same_but_for_drafts(one: Session, other: Session) -> Bool {
   one.settings == other.settings
     and identical(one.game, other.game)

@@ -14,6 +14,14 @@ spec fn keeps_wrong_guesses(before: Match, after: Match, move: Move) -> Bool {
   }
 }
 
+// A guess is typed as winks, and the referee looks it up as a code.
+proof fn winks_find_their_code(board: Match) {
+  claim every guessed: Code {
+    board.crossed_off(:rivals).has(guessed)
+      == board.crossed_off(:rivals).any(code => code.winks == guessed.winks)
+  }
+}
+
 pub fn guess_is_judged_once(edit talk: Session, line: Str) {
   // A new guess at a code that's still secret is judged and paid, once.
   claim if old talk.game is some(was)
@@ -34,17 +42,21 @@ pub fn guess_is_judged_once(edit talk: Session, line: Str) {
     commands.parse(line) returns :move(:guess(winks)) and code.winks == winks
   }
 
+  proof if talk.game is some(was) { winks_find_their_code(was.board) }
   _ = talk.respond(line)
 }
 
-pub fn wrong_guess_is_paid_for_once(edit talk: Session, line: Str) -> List<Text> {
-  // A wrong guess is crossed off, and then refused for free.
+pub fn wrong_guess_is_crossed_off(edit talk: Session, line: Str) {
   claim every play(_, move) returned _ {
     old talk.game is some(was)
       and talk.game is some(now)
       and keeps_wrong_guesses(was.board, now.board, move)
   }
 
+  _ = talk.respond(line)
+}
+
+pub fn crossed_off_guess_is_refused_for_free(edit talk: Session, line: Str) -> List<Text> {
   claim if old talk.game is some(was)
       and not was.board.is_guessed(:rivals)
       and commands.parse(line) returns :move(:guess(winks))
@@ -52,5 +64,17 @@ pub fn wrong_guess_is_paid_for_once(edit talk: Session, line: Str) -> List<Text>
     identical(talk, old talk) and result == [notebook.guessed_before]
   }
 
-  talk.respond(line)
+  proof if talk.game is some(was) { winks_find_their_code(was.board) }
+  spec is_repeat = talk.game is some(was)
+    and not was.board.is_guessed(:rivals)
+    and commands.parse(line) returns :move(:guess(winks))
+    and was.board.crossed_off(:rivals).any(code => code.winks == winks)
+  prove if is_repeat and commands.parse(line) returns :move(:guess(winks)) {
+    not codes.is_ambiguous(winks)
+  }
+
+  reply = talk.respond(line)
+  prove if is_repeat { identical(talk, old talk) }
+  prove if is_repeat { reply == [screen.refusal(:crossed_off)] }
+  reply
 }
