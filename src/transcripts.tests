@@ -7,6 +7,7 @@ import ./referee { Match }
 import ./rivals { Level }
 import ./session { Session }
 import ./sleuth { Evidence, Suspects }
+import ./story { CodeTale, Story, is_typed, winks_in }
 
 type Extra =
   | nothing
@@ -32,29 +33,6 @@ table Comet | title: Str {
   amber     | "Amber"
   beryl     | "Beryl"
   coral     | "Coral"
-}
-
-// One team's story, as the lines during the match told it.
-data Tale { score: Int = 0, codes: List<CodeTale> = [CodeTale { first_round: 1 }] }
-
-data CodeTale {
-  first_round: Int,
-  typed: List<Text> = [],                // The winks, if the player chose them.
-  claims: List<(Text, Text)> = [],       // Each is a signal and a comet's title.
-  on_its_way: Text? = none,              // A signal that's been shown, and not yet claimed.
-  wrong_guesses: List<List<Text>> = [],  // Those that the player paid for.
-  right_guess: List<Text>? = none,       // The player's, and never the rivals'.
-  fate: Text = "never guessed",
-}
-
-fn number_after(line: Str, phrase: Str) -> Int {
-  (_, some(rest)) = line.cut_text(phrase) else return 0
-  (rest.words().first() else "").trim_suffix(".").to_int() else panic("no number in {line}")
-}
-
-fn comet_after(line: Str, phrase: Str) -> Text? {
-  (_, rest) = line.cut_text(phrase)
-  (try rest)[..5]
 }
 
 // If the code had these winks, each of the player's guesses would have got the verdict that it did.
@@ -147,35 +125,6 @@ fn count_in(line: Str) -> Int? {
   (try before.words().last()).trim_prefix("(").replace(",", "").to_int()
 }
 
-// The winks in a line that the player typed.
-fn winks_in(line: Str) -> List<Text> {
-  line.words().list().filter(word => word[0] is '*' | '.').map(word => "{word}")
-}
-
-fn Tale.present_code(self) -> read CodeTale { @codes[@codes.size - 1] }
-
-fn Tale.note_signal(edit self, signal: Str) { @codes[@codes.size - 1].on_its_way = signal }
-
-fn Tale.note_claim(edit self, comet: Str) {
-  edit code = @codes[@codes.size - 1]
-  signal = code.on_its_way.take() else panic("a claim follows a signal")
-  code.claims.push((signal, comet))
-}
-
-fn Tale.note_wrong_guess(edit self, winks: [Text]) {
-  @codes[@codes.size - 1].wrong_guesses.push(winks)
-}
-
-fn Tale.note_right_guess(edit self, winks: [Text], round: Int) {
-  @codes[@codes.size - 1].right_guess = winks
-  @note_guessed(round)
-}
-
-fn Tale.note_guessed(edit self, round: Int) {
-  edit code = @codes[@codes.size - 1]
-  code.fate = "guessed in round {round}, after {code.claims.size} signal"
-}
-
 // A prompt may say what has happened to the player's code in public, but not what the rivals know.
 fn audit_exposure(code: CodeTale, sentence: Str) {
   if code.fate != "never guessed" {
@@ -232,74 +181,58 @@ fn audit_crossing_off(code: CodeTale, typed: Str, reply: [Str]) {
 
 // The lines at the start of these, up to the next one that the player typed.
 fn leading_reply(lines: [Str]) -> [Str] {
-  lines[..lines.find_where(line => line.starts_with("> ")) else lines.size]
+  lines[..lines.find_where(line => is_typed(line)) else lines.size]
 }
 
-fn follow(lines: [Str]) -> (Tale, Tale) {
-  var ours = Tale {}, theirs = Tale {}, round = 1, typed = ""
-  for at, line in lines {
-    if line.starts_with("> ") {
-      typed = line
-      audit_crossing_off(theirs.present_code(), typed, leading_reply(lines[at + 1..]))
-      continue
-    }
+// A round's heading counts the rivals' signals, and has the points that the news told of.
+fn audit_heading(told: Story, heading: Str) {
+  expect told.round == told.theirs.codes.sum(code => code.claims.size) + 1
+  expect heading.ends_with("You {told.ours.score}, Rivals {told.theirs.score}")
+}
 
-    ours.score += number_after(line, "You gain ")
-      - number_after(line, "You lose ")
-      - number_after(line, "You pay ")
-    theirs.score += number_after(line, "They gain ")
-      - number_after(line, "They lose ")
-      - number_after(line, "The rivals pay ")
+// A count of codes, and any page under it, are what anyone could work out from the lines above.
+fn audit_count(told: Story, count: Int, line: Str, rows: [Str]) {
+  fitting = fitting_codes(
+    if told.typed == "> study" { told.theirs.present_code() } else { told.ours.present_code() }
+  )
+  expect count == fitting.size
+  if told.typed.starts_with("> study") { audit_page(line, rows, fitting) }
+}
 
-    if line.starts_with("=== Round") {
-      round = number_after(line, "Round ")
-      expect round == theirs.codes.sum(code => code.claims.size) + 1
-      expect line.ends_with("You {ours.score}, Rivals {theirs.score}")
-    }
+fn audit_trial(told: Story, verdict: Str) {
+  expect verdict.starts_with("That code fits")
+    == fits(winks_in(told.typed), told.theirs.present_code())
+}
 
-    if line.cut_text(" A change costs ") is (exposure, some(_)) {
-      audit_exposure(ours.present_code(), exposure)
-    }
-
-    // The notebook's answers are what anyone could work out from the lines above them.
-    if count_in(line) is some(count) and not line.starts_with("  from round") {
-      fitting =
-        fitting_codes(if typed == "> study" { theirs.present_code() } else { ours.present_code() })
-      expect count == fitting.size
-      if typed.starts_with("> study") { audit_page(line, leading_rows(lines[at + 1..]), fitting) }
-    }
-
-    if line.starts_with("That code fits") or line.starts_with("That can't be") {
-      expect line.starts_with("That code fits") == fits(winks_in(typed), theirs.present_code())
-    }
-
-    if line.starts_with("Draft ") {
-      audit_draft(ours.present_code(), line, leading_rows(lines[at + 1..]))
-    }
-
-    if line.starts_with("Your sun flickers") { ours.note_signal(line.last_bytes(10)) }
-    if line.starts_with("Their sun flickers") { theirs.note_signal(line.last_bytes(10)) }
-    if comet_after(line, "sets off for ") is some(comet) { ours.note_claim(comet) }
-    if (comet_after(line, "They fly to ") else comet_after(line, "they claim ")) is some(comet) {
-      theirs.note_claim(comet)
-    }
-
-    if line.starts_with("You pay") {
-      ours.codes.push(CodeTale { first_round: round, typed: winks_in(typed) })
-    }
-
-    if line.starts_with("The rivals pay") { theirs.codes.push(CodeTale { first_round: round }) }
-    if line.starts_with("The rivals have cracked") { ours.note_guessed(round) }
-    if line.starts_with("That's their code") { theirs.note_right_guess(winks_in(typed), round) }
-    if line.starts_with("That isn't their code") { theirs.note_wrong_guess(winks_in(typed)) }
+// Gives a line to each check that's for its kind, with those below it that belong to it.
+fn audit_line(told: Story, line: Str, below: [Str]) {
+  if is_typed(line) {
+    audit_crossing_off(told.theirs.present_code(), line, leading_reply(below))
+    return
   }
 
-  ours.codes[0].typed = winks_in(lines[0])
-  (ours, theirs)
+  if line.starts_with("=== Round") { audit_heading(told, line) }
+  if line.cut_text(" A change costs ") is (exposure, some(_)) {
+    audit_exposure(told.ours.present_code(), exposure)
+  }
+
+  if count_in(line) is some(count) and not is_report_row(line) {
+    audit_count(told, count, line, leading_rows(below))
+  }
+
+  if line.starts_with("That code fits") or line.starts_with("That can't be") {
+    audit_trial(told, line)
+  }
+
+  if line.starts_with("Draft ") {
+    audit_draft(told.ours.present_code(), line, leading_rows(below))
+  }
 }
 
+fn is_report_row(line: Str) -> Bool { line.starts_with("  from round") }
+
 // Checks the report's row for a code against what happened while the code was in use.
-fn audit(code: CodeTale, row: Str) {
+fn audit_report_row(code: CodeTale, row: Str) {
   ["from", "round", first_round, amber, beryl, coral, ..] =
     row.words().list() else panic("not a code: {row}")
   expect first_round.to_int() == code.first_round
@@ -309,6 +242,31 @@ fn audit(code: CodeTale, row: Str) {
   expect fits(winks, code)
   if not code.typed.is_empty() { expect winks == code.typed }
   if code.fate == "never guessed" { expect count_in(row) == fitting_codes(code).size }
+}
+
+// The closing report has the final scores, and a row for each code.
+fn audit_report(told: Story, lines: [Str]) {
+  ending = lines.find_last_where(line => line.starts_with("===")) else panic("there's no report")
+  expect lines[ending + 1].starts_with("You {told.ours.score}, Rivals {told.theirs.score}.")
+
+  codes = told.ours.codes + told.theirs.codes
+  rows = lines.filter(line => is_report_row(line))
+  expect rows.size == codes.size
+  for at, code in codes { audit_report_row(code, rows[at]) }
+}
+
+// Checks each line against the story so far, and the closing report against the whole of it.
+fn audit_transcript(text: Str) {
+  lines = text.lines()
+  expect lines.all(line => line.size <= 80)
+
+  var told = Story(lines[0])
+  for at, line in lines {
+    told.follow(line)
+    audit_line(told, line, lines[at + 1..])
+  }
+
+  audit_report(told, lines)
 }
 
 // What a player would suspect who follows the rivals' claims, but forgets their own wrong guesses.
@@ -351,18 +309,7 @@ fn audit_match(seed: Int, level: Level, rounds: Int, first_code: Code?, turns: [
   if not talk.is_over { printed += enter(edit talk, "quit") }
 
   text = printed.join("\n")
-  lines = text.lines()
-  expect lines.all(line => line.size <= 80)
-
-  (ours, theirs) = follow(lines)
-  ending = lines.find_last_where(line => line.starts_with("===")) else panic("there's no report")
-  expect lines[ending + 1].starts_with("You {ours.score}, Rivals {theirs.score}.")
-
-  codes = ours.codes + theirs.codes
-  rows = lines.filter(line => line.starts_with("  from round"))
-  expect rows.size == codes.size
-  for at, code in codes { audit(code, rows[at]) }
-
+  audit_transcript(text)
   text
 }
 
