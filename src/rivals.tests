@@ -9,12 +9,12 @@ fn giveaways() -> List<Sighting> {
   ]
 }
 
-test "they name a code as soon as it's the only one that fits" {
+test "the rivals name a code as soon as it's the only one that fits" {
   expect guess(giveaways()[..2]) is none
   expect guess(giveaways()) == code_of("....", "****", "*...")
 }
 
-test "with two codes left, they name one and then the other" {
+test "with two codes left, the rivals name one and then the other" {
   twins = giveaways()[..2] + [Sighting { signal: signal_of("*.*.*.*.*."), claimed: :coral }]
   first = guess(twins) else panic("two codes fit")
   second = guess(twins + [twins[0]]) else panic("two codes fit")
@@ -26,7 +26,7 @@ test "no rivals miss once they know the code" (seed: Int, level: Level) {
   expect chase(level, giveaways(), signal_of(".*.****..."), edit dice) == :beryl
 }
 
-test "a repeat changes none of their later rolls" (seed: Int, level: Level) {
+test "a repeat changes none of the rivals' later rolls" (seed: Int, level: Level) {
   seen = giveaways()[..1]
   var dice = random.new(seed), other_dice = random.new(seed)
   expect chase(level, seen, seen[0].signal, edit dice) == :amber
@@ -34,7 +34,7 @@ test "a repeat changes none of their later rolls" (seed: Int, level: Level) {
   expect dice.next() == other_dice.next()
 }
 
-test "with nothing to go on, they chase every comet" {
+test "with nothing to go on, the rivals chase every comet" {
   level = each(Level.all)
   var dice = random.new(1), chased = Set<Comet>()
   for _ in 0..20 {
@@ -44,7 +44,7 @@ test "with nothing to go on, they chase every comet" {
   expect chased.size == 3
 }
 
-test "they go for the richest comet with a fresh code" {
+test "the rivals go for the richest comet with a fresh code" {
   code = code_of("....", "****", "*...")
   var dice = random.new(1)
   expect code.comet_for(compose(each(Level.all), code, [], [2, 6, 4], edit dice)) == :beryl
@@ -57,7 +57,7 @@ test "with a spent code, ruthless rivals risk the poorest comet, and dozy ones d
   expect code.comet_for(compose(:dozy, code, giveaways(), [2, 6, 4], edit dice)) == :beryl
 }
 
-test "they change a code that's guessed or losing, unless it's too late to pay" {
+test "the rivals change a code that's guessed or losing, unless it's too late to pay" {
   expect wants_change(:keen, is_guessed: true, losses_in_a_row: 0, signals_left: 3)
   expect wants_change(:keen, is_guessed: false, losses_in_a_row: 4, signals_left: 3)
   expect not wants_change(:keen, is_guessed: false, losses_in_a_row: 3, signals_left: 9)

@@ -54,7 +54,8 @@ fn code_rows(report: [Text]) -> List<Text> {
 fn winks_shown(reply: Str) -> Text {
   if reply.starts_with("That code is ambiguous") { return "refused" }
 
-  reply.lines().filter(line => line.contains("worth")).map(line => line[9..13]).join(" ")
+  rows = reply.lines().filter(line => line.contains("worth"))
+  rows.map(row => row["  Amber  ".size.."  Amber  **.*".size]).join(" ")
 }
 
 // Both teams have had one signal claimed, and the rivals' second is on its way.

@@ -102,6 +102,14 @@ pub fn winks_in(line: Str) -> List<Text> {
   line.words().list().filter(word => word[0] is '*' | '.').map(word => "{word}")
 }
 
+// The signal in a draft's heading, with the brackets around its wink.
+pub fn reading_in(heading: Str) -> Str {
+  start = "Draft 1  ".size
+  heading[start..start + "..[**.*]...*".size]
+}
+
+pub fn flickers_in(heading: Str) -> Text { reading_in(heading).replace("[", "").replace("]", "") }
+
 fn number_after(line: Str, phrase: Str) -> Int {
   (_, some(rest)) = line.cut_text(phrase) else return 0
   (rest.words().first() else "").trim_suffix(".").to_int() else panic("no number in {line}")

@@ -1,6 +1,7 @@
 import ../drafts { verdict }
 import ../flickers { show }
 import ../rivals { Level }
+import ../story { flickers_in, reading_in }
 
 const no_drafts = "No drafts yet. Try draft amber."
 const no_wink = "None of your winks is in that signal, so it wasn't drafted."
@@ -153,9 +154,6 @@ test "there's only drafting on the player's turn" {
   expect finished.say(line) == out_of_turn
 }
 
-// The flickers of the draft that a reply begins with.
-fn flickers_in(reply: Str) -> Text { reply[9..21].replace("[", "").replace("]", "") }
-
 test "a comet gets a new draft each time, until every signal that would do is one" {
   var talk = played()
   var replies = List<Text>()
@@ -237,7 +235,7 @@ test "every draft that's sent does what it said" (seed: Int, level: Level, comet
     draft = talk.respond("draft {comet.name}")
     news = talk.respond("send 1")
     expect draft[0].contains("means {comet.title}, worth ")
-    expect news[1] == "Your partner reads  {draft[0][9..21]}  and sets off for {comet.title}."
+    expect news[1] == "Your partner reads  {reading_in(draft[0])}  and sets off for {comet.title}."
     expect news[2].ends_with(" gain {draft[0].last_bytes(1)}.")
     expect (draft.size == 3)
       == (news[3].starts_with("The rivals guess") or news[3].starts_with("The rivals have cracked"))
