@@ -88,10 +88,7 @@ fn Session.obey(edit self, command: Command) -> List<Text> {
   // What a move does depends on the game alone, and not on the drafts (see rules/drafting).
   claim if old @game is some(was) and move_for(old self, command) is some(asked) {
     if after_move(was, asked) returns after {
-      succeeds
-        and identical(@game, some(after))
-        and @is_over
-          == (old @is_over or (after.board.phase is :finished and after.board.is_guessed(:rivals)))
+      succeeds and identical(@game, some(after))
     } else {
       fails and identical(self, old self)
     }

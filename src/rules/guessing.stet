@@ -56,19 +56,20 @@ pub fn wrong_guess_is_crossed_off(edit talk: Session, line: Str) {
   _ = talk.respond(line)
 }
 
+spec fn repeats_wrong_guess(talk: Session, line: Str) -> Bool {
+  talk.game is some(current)
+    and not current.board.is_guessed(:rivals)
+    and commands.parse(line) returns :move(:guess(winks))
+    and current.board.crossed_off(:rivals).any(code => code.winks == winks)
+}
+
 pub fn crossed_off_guess_is_refused_for_free(edit talk: Session, line: Str) -> List<Text> {
-  claim if old talk.game is some(was)
-      and not was.board.is_guessed(:rivals)
-      and commands.parse(line) returns :move(:guess(winks))
-      and was.board.crossed_off(:rivals).any(code => code.winks == winks) {
+  spec is_repeat = repeats_wrong_guess(old talk, line)
+  claim if is_repeat {
     identical(talk, old talk) and result == [notebook.guessed_before]
   }
 
   proof if talk.game is some(was) { winks_find_their_code(was.board) }
-  spec is_repeat = talk.game is some(was)
-    and not was.board.is_guessed(:rivals)
-    and commands.parse(line) returns :move(:guess(winks))
-    and was.board.crossed_off(:rivals).any(code => code.winks == winks)
   prove if is_repeat and commands.parse(line) returns :move(:guess(winks)) {
     not codes.is_ambiguous(winks)
   }

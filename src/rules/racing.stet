@@ -11,6 +11,12 @@ pub fn partner_reads_by_agreed_code(edit talk: Session, line: Str) {
         == was.board.sightings(:player) + [sleuth.Sighting { signal, claimed }]
   }
 
+  prove if talk.game is some(was)
+      and commands.parse(line) returns :move(:send(:typed(signal)))
+      and was.board.code(:player).comet_for(signal) is some(claimed) {
+    was.board.code(:player).read(signal) is some(reading) and reading.comet == claimed
+  }
+
   _ = talk.respond(line)
 }
 
