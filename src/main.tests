@@ -1,5 +1,6 @@
 // These tests run the real main on a simulated machine.
 import server/scenarios { becomes_true, run_command, start_command }
+import ./screen
 
 fn with_game(scene: fn()) { scenarios.run(main, autostart: false, scene) }
 
@@ -21,6 +22,21 @@ test "the end of the input ends the match, with its report" with scenarios {
     expect played.stdout.contains("=== Stopped in round 2 of 3 ===")
     expect played.stdout.ends_with("--seed -7 --rounds 3 --rivals dozy\n")
     expect run_command("").stdout.ends_with("The comets pass unclaimed.\n")
+  })
+}
+
+const readme: Str = embed "../README.md"
+
+test "the match in the README runs as it's shown" with scenarios {
+  (_, some(rest)) = readme.cut_text("```text\n") else panic("the README shows a match")
+  lines = rest.cut_text("```").0.lines()
+  typed = lines.filter_map(line => line.strip_prefix("> ")).join("\n")
+  shown = lines.filter(line => not line.starts_with("> ")).join("\n")
+
+  options = "--seed 7 --rounds 2"
+  expect readme.contains("`tmp/main {options}`")
+  with_game(() => {
+    expect run_command(options, input: typed).stdout == "{screen.welcome}\n\n{shown}\n"
   })
 }
 
